@@ -1,0 +1,47 @@
+// These tests run the real main on a simulated network and clock.
+import server/scenarios { checkpoint, send_sigterm, udp_connect_to, wait, write_bytes }
+
+with scenarios
+
+fn with_server(scenario: fn()) {
+  scenarios.run(main, settings: ["--listen", "127.0.0.1:8090"], scenario)
+}
+
+// Sends a datagram, and returns the reply, which is empty if none came.
+fn send(client: Str, bytes: [u8]) -> Text {
+  udp_connect_to(client, 8090)
+  write_bytes(client, bytes, 100ms).bytes().utf8_lossy()
+}
+
+test "a reply gives the nearest and farthest sharp distances" {
+  with_server(() => {
+    expect send("a", "status\n").contains(" focus=1142 near=1118 far=1167 ")
+    expect send("a", "dance").starts_with("error bad_command ")
+  })
+}
+
+test "the simulation keeps time while nobody is asking" {
+  with_server(() => {
+    wait(5s)
+    expect send("a", "status").starts_with("ok time=50")
+  })
+}
+
+test "replies, other protocols and oversized datagrams get no reply" {
+  with_server(() => {
+    expect send("a", "error bad_command no") == ""
+    expect send("a", "ok time=5") == ""
+    expect send("a", " \n") == ""
+    expect send("a", [0, 1, 0, 0, 0x21, 0x12, 0xa4, 0x42]) == ""
+    expect send("a", "status".pad_end(1025)) == ""
+    expect send("a", "status".pad_end(1024)).starts_with("ok ")
+  })
+}
+
+test "the server stops promptly when it's told to" {
+  with_server(() => {
+    since = checkpoint()
+    send_sigterm()
+    expect since.exit_codes() == [0] and checkpoint().at - since.at < 1000
+  })
+}

@@ -1,0 +1,30 @@
+// Turns a datagram into a change to the rig and a reply.
+import ./command
+import ./refusal { Refusal }
+import ./reply
+import ./rig { Rig }
+
+// Returns the reply, or none for a datagram that shouldn't get one.
+pub fn answer(edit rig: Rig, datagram: [u8]) -> Text? {
+  words = try request_words(datagram)
+  "{answer_command(edit rig, words)}\n"
+}
+
+// Returns none for another protocol's datagram, and for a reply, since two servers that answered
+// each other's errors would never stop.
+fn request_words(datagram: [u8]) -> List<Str>? {
+  if not datagram.all(byte => byte is ' '..='~' or byte.is_space()) { return none }
+  words = (try datagram.utf8()).words().list()
+  if words[..] is [] | ["ok" | "error", ..] { none } else { words }
+}
+
+// Carries out a command, and returns its reply.
+pub fn answer_command(edit rig: Rig, words: [Str]) -> Text {
+  run(edit rig, command.parse(words)) catch refusal { reply.error(refusal) }
+}
+
+fn run(edit rig: Rig, asked: command.Command) -> Text fails Refusal {
+  match asked {
+    :status => reply.status(rig)
+  }
+}

@@ -1,0 +1,4 @@
+// Why a command wasn't carried out. A reply gives the case's name, and then its message.
+pub table Refusal | message: Str {
+  bad_command     | "that isn't a command, or it has the wrong number of words"
+}
