@@ -1,11 +1,55 @@
 // Reads the words of a request as a command.
+import ./lens { Lens, Ring, Steps, Travel }
+import ./optics { Aperture, Distance, FocalLength }
 import ./refusal { Refusal }
 
-pub type Command = | status
+pub type Command = status | mount(Lens) | calibrate(List<Ring>)
 
 pub fn parse(words: [Str]) -> Command fails Refusal {
   match words {
     ["status"] => :status
+    ["mount", ..] => :mount(parse_lens(words[1..]) else fail :bad_lens)
+    ["calibrate"] => :calibrate(copy Ring.all)
+    ["calibrate", ring] => :calibrate([parse_ring(ring)])
     else => fail :bad_command
   }
 }
+
+fn parse_ring(word: Str) -> Ring fails Refusal { Ring.from_name(word) else fail :bad_motor }
+
+// Reads settings such as `focal=24-70`. Those that are left out keep their defaults.
+fn parse_lens(words: [Str]) -> Lens? {
+  var result = Lens {}
+  for word in words {
+    (name, rest) = word.cut('=')
+    value = try rest
+    match name {
+      "focal" => {
+        (low, high) = ends_of(value)
+        result.shortest = try FocalLength.of(try low.parse_digits(10))
+        result.longest = try FocalLength.of(try high.parse_digits(10))
+      }
+      "aperture" => {
+        (low, high) = ends_of(value)
+        result.widest = try parse_aperture(low)
+        result.narrowest = try parse_aperture(high)
+      }
+      "close" => result.close_focus = try Distance.of(try value.parse_digits(10))
+      "travel" => result.travel = try Travel.of(try value.parse_digits(10))
+      "slack" => result.slack = try Steps.of(try value.parse_digits(10))
+      else => return none
+    }
+  }
+
+  if result.is_possible() { result } else { none }
+}
+
+// Splits `24-70`. A single number is both ends.
+fn ends_of(range: Str) -> (Str, Str) {
+  (low, high) = range.cut('-')
+  (low, high else low)
+}
+
+type FNumber = Decimal(1)
+
+fn parse_aperture(word: Str) -> Aperture? { Aperture.of((try FNumber.read(word)).units) }

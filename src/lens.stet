@@ -18,6 +18,10 @@ pub data Lens {
   slack: Steps = 40,      // how far a motor turns, when it reverses, before its ring moves
 }
 
+pub fn Lens.is_possible(self) -> Bool {
+  @shortest <= @longest < @close_focus < infinity and @widest <= @narrowest
+}
+
 // Where a ring is when the lens comes out of its case.
 pub fn Lens.resting_position(self, ring: Ring) -> Steps {
   claim result <= @travel

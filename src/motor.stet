@@ -75,6 +75,8 @@ fn Motor.step(edit self) {
 }
 
 fn Reckoning.after_step(self, direction: Direction) -> Reckoning {
+  proved require if direction is :up { @position < @travel } else { @position > 0 }
+
   match direction {
     :up if @play < @slack => Reckoning { ..self, play: @play + 1 }
     :down if @play > 0 => Reckoning { ..self, play: @play - 1 }

@@ -25,6 +25,10 @@ pub fn answer_command(edit rig: Rig, words: [Str]) -> Text {
 
 fn run(edit rig: Rig, asked: command.Command) -> Text fails Refusal {
   match asked {
-    :status => reply.status(rig)
+    :status => return reply.status(rig)
+    :mount(lens) => rig.mount(lens)
+    :calibrate(rings) => for ring in rings { rig.calibrate(ring) }
   }
+
+  reply.picture(rig)
 }

@@ -1,4 +1,6 @@
 // Words the replies. Each is `ok` and some NAME=VALUE fields, or `error`, a code and a message.
+import ./lens { Ring }
+import ./motor { Motor }
 import ./optics { Distance, infinity }
 import ./refusal { Refusal }
 import ./rig { Rig }
@@ -15,8 +17,22 @@ pub fn picture(rig: Rig) -> Text {
 
 pub fn status(rig: Rig) -> Text {
   setting = rig.setting()
+  motors = Ring.all.map(ring => motor_fields(ring.name, rig.motor(ring))).join(" ")
   "{picture(rig)} focal={setting.focal_length}"
-    + " aperture={setting.aperture / 10}.{setting.aperture % 10}"
+    + " aperture={setting.aperture / 10}.{setting.aperture % 10} {motors}"
+}
+
+// The position and the stalls are the hardware's. The travel and the slack are as measured.
+fn motor_fields(name: Str, motor: Motor) -> Text {
+  hardware = "{name}.position={motor.gear.position} {name}.stalls={motor.gear.stalls}"
+  match motor.state {
+    :uncalibrated => "{name}.state=uncalibrated {hardware}"
+    :finding_low_stop(_) | :finding_high_stop(_, _, _) => "{name}.state=calibrating {hardware}"
+    :calibrated(known, goal) => {
+      state = if known.position == goal { "ready" } else { "moving" }
+      "{name}.state={state} {hardware} {name}.travel={known.travel} {name}.slack={known.slack}"
+    }
+  }
 }
 
 fn distance(value: Distance) -> Text {
