@@ -2,22 +2,37 @@
 // step. It's just the claims that look at the gear itself.
 import ./gear { Direction, Gear }
 import ./lens { Steps }
+import ./ramp { Millis, Ramp }
 
 pub const steps_per_ms = 10
 
 // What a calibrated motor believes. From then on it counts its steps, and doesn't feel its way.
 pub data Reckoning { travel: Steps, slack: Steps, position: Steps, play: Steps }
 
+// The motor's latest move. `length` is how far the ring had to go when it began.
+pub data Move { goal: Steps, length: Steps, ramp: Ramp }
+
 // `home` is where the ring was when calibration began, and where it's put back.
 pub type State =
   | uncalibrated
   | finding_low_stop(home: Steps)
   | finding_high_stop(home: Steps, slack: Steps, travel: Steps)
-  | calibrated(Reckoning, goal: Steps)
+  | calibrated(Reckoning, Move)
 
 pub type Motor { pub readonly gear: Gear, pub readonly state: State = :uncalibrated }
   // What the controller has measured and counted is true of the hardware.
   claim is_true_of(@state, @gear)
+
+  // There's always time enough for what's left of a move, slack included.
+  claim if @state is :calibrated(known, move) {
+    move.length <= steps_per_ms * move.ramp.duration
+      and known.steps_to(move.goal) <= steps_per_ms * move.ramp.time_left
+  }
+
+  // The ring is really on its goal when the time is up, from either direction, and not before.
+  claim if @state is :calibrated(_, move) {
+    (@gear.position == move.goal) == (move.ramp.time_left == 0 or move.length == 0)
+  }
 
   // A calibrated motor never drives against an end stop.
   claim every method {
@@ -32,27 +47,72 @@ spec fn is_true_of(state: State, gear: Gear) -> Bool {
       and slack == gear.play
       and travel == gear.position
       and (travel == 0 or slack == gear.slack)
-    :calibrated(known, goal) => known.travel == gear.travel
+    :calibrated(known, move) => known.travel == gear.travel
       and known.slack == gear.slack
       and known.position == gear.position
       and known.play == gear.play
-      and goal <= gear.travel
+      and move.goal <= gear.travel
   }
 }
 
 pub fn Motor.new(gear: Gear) -> Motor { Motor { gear } }
 
+// Returns none unless the motor is calibrated.
+pub fn Motor.reckoning(self) -> Reckoning? {
+  if @state is :calibrated(known, _) { known } else { none }
+}
+
+pub fn Motor.is_moving(self) -> Bool {
+  match @state {
+    :uncalibrated => false
+    :finding_low_stop(_) | :finding_high_stop(_, _, _) => true
+    :calibrated(_, move) => move.ramp.time_left > 0
+  }
+}
+
 // Starts to look for the end stops, and forgets any earlier calibration.
 pub fn Motor.calibrate(edit self) { @state = :finding_low_stop(0) }
 
-// Lets one millisecond pass.
-pub fn Motor.tick(edit self) {
-  for _ in 0..steps_per_ms { @step() }
+// Starts a move in place of any other. If `duration` is too short, it goes as fast as it can.
+pub fn Motor.move_to(edit self, goal: Steps, duration: Millis = 0) {
+  proved require @state is :calibrated(known, _) and goal <= known.travel
+  claim @state is :calibrated(_, move) and move.goal == goal
+  claim if old @state is :calibrated(known, _)
+      and duration >= known.least_time(known.position, goal) {
+    @state is :calibrated(_, move) and move.ramp.time_left == duration
+  }
+
+  :calibrated(known, _) = @state else never
+  @state = :calibrated(known, known.plan(goal, duration))
 }
 
-fn Motor.step(edit self) {
+// Halts the motor where it is. A calibration that hasn't finished is abandoned.
+pub fn Motor.stop(edit self) {
+  @state = match @state {
+    :calibrated(known, _) => :calibrated(known, known.plan(known.position, 0))
+    :uncalibrated | :finding_low_stop(_) | :finding_high_stop(_, _, _) => :uncalibrated
+  }
+}
+
+// Lets one millisecond pass.
+pub fn Motor.tick(edit self) {
+  claim if old @state is :calibrated(_, was) {
+    @state is :calibrated(_, now)
+      and now.goal == was.goal
+      and now.ramp.time_left == max(was.ramp.time_left - 1, 0)
+  }
+
   match @state {
     :uncalibrated => {}
+    :finding_low_stop(_) | :finding_high_stop(_, _, _) => for _ in 0..steps_per_ms {
+      @feel_for_stops()
+    }
+    :calibrated(known, move) => @state = drive(edit @gear, known, move)
+  }
+}
+
+fn Motor.feel_for_stops(edit self) {
+  match @state {
     :finding_low_stop(home) => match @gear.step(:down) {
       :free => {}
       :turning => @state = :finding_low_stop(home + 1)
@@ -60,27 +120,57 @@ fn Motor.step(edit self) {
     }
 
     // Coming off the low stop, the gear crosses all of its slack, and then all of the travel.
-    :finding_high_stop(home, slack, travel) => @state = match @gear.step(:up) {
-      :free => :finding_high_stop(home, slack + 1, travel)
-      :turning => :finding_high_stop(home, slack, travel + 1)
-      :stalled => :calibrated(Reckoning { travel, slack, position: travel, play: slack }, home)
+    :finding_high_stop(home, slack, travel) => match @gear.step(:up) {
+      :free => @state = :finding_high_stop(home, slack + 1, travel)
+      :turning => @state = :finding_high_stop(home, slack, travel + 1)
+      :stalled => {
+        known = Reckoning { travel, slack, position: travel, play: slack }
+        @state = :calibrated(known, known.plan(home, 0))
+      }
     }
-    :calibrated(known, goal) => {
-      if known.position == goal { return }
-      direction: Direction = if known.position < goal { :up } else { :down }
-      _ = @gear.step(direction)
-      @state = :calibrated(known.after_step(direction), goal)
-    }
+    :uncalibrated | :calibrated(_, _) => {}
   }
 }
 
-fn Reckoning.after_step(self, direction: Direction) -> Reckoning {
+// Runs one millisecond of a move. The ramp holds back only the ring's own steps, so the slack is
+// taken up first, at full speed, and a slow pull doesn't begin with a pause.
+fn drive(edit gear: Gear, take known: Reckoning, take move: Move) -> State {
+  proved require move.goal <= known.travel
+
+  move.ramp.tick()
+  held_back = move.ramp.share_left(u32(move.length))
+  for _ in 0..steps_per_ms {
+    if known.steps_to(move.goal) <= held_back { break }
+    direction: Direction = if known.position < move.goal { :up } else { :down }
+    _ = gear.step(direction)
+    known.count_step(direction)
+  }
+
+  :calibrated(known, move)
+}
+
+fn Reckoning.count_step(edit self, direction: Direction) {
   proved require if direction is :up { @position < @travel } else { @position > 0 }
 
   match direction {
-    :up if @play < @slack => Reckoning { ..self, play: @play + 1 }
-    :down if @play > 0 => Reckoning { ..self, play: @play - 1 }
-    :up => Reckoning { ..self, position: @position + 1 }
-    :down => Reckoning { ..self, position: @position - 1 }
+    :up => if @play < @slack { @play += 1 } else { @position += 1 }
+    :down => if @play > 0 { @play -= 1 } else { @position -= 1 }
   }
+}
+
+// How many steps the motor has to take to put the ring on `goal`, counting the slack in its way.
+fn Reckoning.steps_to(self, goal: Steps) -> Int {
+  if goal > @position { return goal - @position + @slack - @play }
+  if goal < @position { @position - goal + @play } else { 0 }
+}
+
+fn Reckoning.plan(self, goal: Steps, duration: Millis) -> Move {
+  needed = @steps_to(goal).ceil_div(steps_per_ms)
+  Move { goal, length: (goal - @position).abs(), ramp: Ramp(max(duration, needed)) }
+}
+
+// The shortest time in which a move can be promised. It allows for all of the slack, so that a
+// pull that works in rehearsal also works when the motor last turned the other way.
+pub fn Reckoning.least_time(self, from: Steps, to: Steps) -> Int {
+  if from == to { 0 } else { ((to - from).abs() + @slack).ceil_div(steps_per_ms) }
 }

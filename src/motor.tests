@@ -4,7 +4,8 @@ type Small = Int where 0 <= it <= 300
 fn calibrated(gear: Gear) -> Motor {
   var motor = Motor(gear)
   motor.calibrate()
-  for _ in 0..=3 * (gear.travel + gear.slack + 1) / steps_per_ms { motor.tick() }
+  crossing = (gear.travel + gear.slack + 1).ceil_div(steps_per_ms)
+  motor.pass(3 * crossing)
   motor
 }
 
@@ -25,4 +26,41 @@ test "a motor that isn't calibrated stays still" {
   var motor = Motor(gear)
   motor.tick()
   expect motor.gear == gear
+}
+
+fn Motor.pass(edit self, ms: Int) {
+  for _ in 0..ms { @tick() }
+}
+
+test "a slow pull takes up the slack at once, and then moves evenly" {
+  var motor = calibrated(Gear(1000, 30, 500))  // Its last move was down.
+  motor.move_to(600, 1000)
+  motor.pass(10)
+  expect motor.gear.position == 501
+  motor.pass(490)
+  expect motor.gear.position == 550
+  motor.pass(499)
+  expect motor.gear.position == 599
+  motor.pass(1)
+  expect motor.gear.position == 600 and not motor.is_moving()
+}
+
+data Interrupted { goal: Small, duration: Small, runs_for: Small }
+
+test "after any moves, a goal is hit exactly and on time, and no stop is touched" (
+  slack: Small,
+  moves: List<Interrupted>,
+  goal: Small,
+  spare_time: Small,
+) {
+  var motor = calibrated(Gear(300, slack, 150))
+  for move in moves {
+    motor.move_to(move.goal, move.duration)
+    motor.pass(move.runs_for)
+  }
+
+  duration = 30 + slack / 10 + 1 + spare_time
+  motor.move_to(goal, duration)
+  motor.pass(duration)
+  expect motor.gear.position == goal and motor.gear.stalls == 2
 }

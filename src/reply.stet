@@ -28,8 +28,8 @@ fn motor_fields(name: Str, motor: Motor) -> Text {
   match motor.state {
     :uncalibrated => "{name}.state=uncalibrated {hardware}"
     :finding_low_stop(_) | :finding_high_stop(_, _, _) => "{name}.state=calibrating {hardware}"
-    :calibrated(known, goal) => {
-      state = if known.position == goal { "ready" } else { "moving" }
+    :calibrated(known, _) => {
+      state = if motor.is_moving() { "moving" } else { "ready" }
       "{name}.state={state} {hardware} {name}.travel={known.travel} {name}.slack={known.slack}"
     }
   }

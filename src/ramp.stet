@@ -1,0 +1,22 @@
+// Spreads a change evenly over a time.
+
+// Milliseconds, up to a day.
+pub type Millis = Int where 0 <= it <= 86_400_000
+
+pub type Ramp { pub readonly duration: Millis, pub readonly time_left: Millis }
+  where time_left <= duration
+
+pub fn Ramp.new(duration: Millis) -> Ramp { Ramp { duration, time_left: duration } }
+
+// Lets one millisecond pass.
+pub fn Ramp.tick(edit self) {
+  if @time_left > 0 { @time_left -= 1 }
+}
+
+// Returns how much of `whole` is still to come. It rounds up, so the change never ends early.
+pub fn Ramp.share_left(self, whole: u32) -> Int {
+  claim 0 <= result <= whole
+  claim (result == 0) == (@time_left == 0 or whole == 0)
+
+  if @time_left == 0 { 0 } else { (Int(whole) * @time_left).ceil_div(@duration) }
+}
