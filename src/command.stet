@@ -1,9 +1,15 @@
 // Reads the words of a request as a command.
 import ./lens { Lens, Ring, Steps, Travel }
 import ./optics { Aperture, Distance, FocalLength }
+import ./ramp { Millis }
 import ./refusal { Refusal }
 
-pub type Command = status | mount(Lens) | calibrate(List<Ring>)
+pub type Command =
+  | status
+  | mount(Lens)
+  | calibrate(List<Ring>)
+  | move(Ring, position: Int, duration: Millis?)
+  | stop
 
 pub fn parse(words: [Str]) -> Command fails Refusal {
   match words {
@@ -11,11 +17,21 @@ pub fn parse(words: [Str]) -> Command fails Refusal {
     ["mount", ..] => :mount(parse_lens(words[1..]) else fail :bad_lens)
     ["calibrate"] => :calibrate(copy Ring.all)
     ["calibrate", ring] => :calibrate([parse_ring(ring)])
+    ["move", ring, position] => :move(parse_ring(ring), parse_position(position), none)
+    ["move", ring, position, time] =>
+      :move(parse_ring(ring), parse_position(position), parse_time(time))
+    ["stop"] => :stop
     else => fail :bad_command
   }
 }
 
 fn parse_ring(word: Str) -> Ring fails Refusal { Ring.from_name(word) else fail :bad_motor }
+
+fn parse_position(word: Str) -> Int fails Refusal { word.to_int() else fail :bad_position }
+
+fn parse_time(word: Str) -> Millis fails Refusal {
+  Millis.of(word.parse_digits(10) else fail :bad_time) else fail :bad_time
+}
 
 // Reads settings such as `focal=24-70`. Those that are left out keep their defaults.
 fn parse_lens(words: [Str]) -> Lens? {

@@ -28,6 +28,8 @@ fn run(edit rig: Rig, asked: command.Command) -> Text fails Refusal {
     :status => return reply.status(rig)
     :mount(lens) => rig.mount(lens)
     :calibrate(rings) => for ring in rings { rig.calibrate(ring) }
+    :move(ring, position, duration) => rig.move(ring, position, duration)
+    :stop => rig.stop()
   }
 
   reply.picture(rig)

@@ -3,4 +3,9 @@ pub table Refusal | message: Str {
   bad_command     | "that isn't a command, or it has the wrong number of words"
   bad_motor       | "the motors are focus, iris and zoom"
   bad_lens        | "a lens setting is unknown, out of range or impossible"
+  bad_position    | "a position is a whole number of steps"
+  bad_time        | "a time is a whole number of milliseconds, up to a day"
+  uncalibrated    | "that motor has to be calibrated first"
+  past_stop       | "that's beyond an end stop"
+  too_fast        | "the motor can't get there in that time"
 }

@@ -1,8 +1,10 @@
 // The whole simulation. It uses no clock or network, and moves on one millisecond at a time.
 import ./gear { Gear }
-import ./lens { Lens, Ring }
-import ./motor { Motor }
+import ./lens { Lens, Ring, Steps }
+import ./motor { Motor, Reckoning }
 import ./optics { Setting }
+import ./ramp { Millis }
+import ./refusal { Refusal }
 
 pub type Rig {
   pub readonly time: Int = 0,  // milliseconds since the start
@@ -36,8 +38,48 @@ pub fn Rig.mount(edit self, mounted: Lens) {
 
 pub fn Rig.calibrate(edit self, ring: Ring) { @motors[Int(ring)].calibrate() }
 
+// Turns a ring to a position. With no duration, it goes as fast as it can.
+pub fn Rig.move(edit self, ring: Ring, position: Int, duration: Millis?) fails Refusal {
+  claim if fails { identical(self, old self) }
+  claim if (old self).motor(ring).state is not :calibrated(_, _) { fails }
+  claim if (old self).motor(ring).state is :calibrated(_, _) and duration is none {
+    succeeds == (0 <= position <= @lens.travel)
+  }
+
+  claim if succeeds { is_heading_for(@motor(ring), position, duration) }
+
+  known = @reckoning(ring)
+  if not (0 <= position <= known.travel) { fail :past_stop }
+  check_time(known, known.position, position, duration)
+  @motors[Int(ring)].move_to(position, duration else 0)
+}
+
+spec fn is_heading_for(driven: Motor, position: Int, duration: Millis?) -> Bool {
+  driven.state is :calibrated(_, move)
+    and move.goal == position
+    and (duration is none or duration == move.ramp.time_left)
+}
+
+fn Rig.reckoning(self, ring: Ring) -> Reckoning fails Refusal {
+  @motor(ring).reckoning() else fail :uncalibrated
+}
+
+fn check_time(known: Reckoning, from: Steps, to: Steps, duration: Millis?) fails Refusal {
+  if duration is some(allowed) and allowed < known.least_time(from, to) { fail :too_fast }
+}
+
+pub fn Rig.stop(edit self) {
+  for edit each in @motors { each.stop() }
+}
+
 // Lets one millisecond pass.
 pub fn Rig.tick(edit self) {
+  claim every ring: Ring {
+    if (old self).motor(ring).state is :calibrated(_, _) {
+      @motor(ring).gear.stalls == (old self).motor(ring).gear.stalls
+    }
+  }
+
   @time += 1
   for edit each in @motors { each.tick() }
 }

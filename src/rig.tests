@@ -43,3 +43,52 @@ test "a lens that's refused leaves the old one calibrated" {
   expect outcome(edit rig, "mount {setting}") == "bad_lens"
   expect rig == before
 }
+
+test "a motor won't move before it's calibrated, while it is, or after a lens change" {
+  var rig = Rig()
+  expect outcome(edit rig, "move focus 100") == "uncalibrated"
+  tell(edit rig, ["calibrate"])
+  pass(edit rig, 100)
+  expect outcome(edit rig, "move focus 100") == "uncalibrated"
+  pass(edit rig, 2000)
+  tell(edit rig, ["move focus 100", "mount"])
+  expect outcome(edit rig, "move focus 100") == "uncalibrated"
+}
+
+test "a motor goes right up to each stop, and no farther" {
+  var rig = calibrated_rig()
+  ring = each("focus", "iris", "zoom")
+  expect outcome(edit rig, "move {ring} {each(-1, 6001, 1 << 62)}") == "past_stop"
+  for stop in ["6000", "0"] {
+    tell(edit rig, ["move {ring} {stop}"])
+    pass(edit rig, 700)
+    expect status(edit rig, "{ring}.position {ring}.stalls {ring}.state") == "{stop} 2 ready"
+  }
+}
+
+test "closing the iris deepens the focus, and zooming in makes it shallower" {
+  var rig = calibrated_rig()
+  tell(edit rig, ["move iris 6000"])
+  pass(edit rig, 700)
+  expect status(edit rig, "focal aperture near far") == "50 22.0 921 1503"
+  tell(edit rig, ["move zoom 6000"])
+  pass(edit rig, 700)
+  expect status(edit rig, "focal aperture near far") == "100 22.0 1081 1211"
+}
+
+test "a move that the motor couldn't finish in time is refused" {
+  var rig = calibrated_rig()
+  expect outcome(edit rig, "move focus 4000 103") == "too_fast"
+  tell(edit rig, ["move focus 4000 104"])
+  pass(edit rig, 104)
+  expect status(edit rig, "focus.position focus.state") == "4000 ready"
+}
+
+test "stop halts a move, and abandons a calibration" {
+  var rig = calibrated_rig()
+  tell(edit rig, ["move focus 4000 1000", "calibrate zoom"])
+  pass(edit rig, 500)
+  tell(edit rig, ["stop"])
+  pass(edit rig, 2000)
+  expect status(edit rig, "focus.position focus.state zoom.state") == "3500 ready uncalibrated"
+}
