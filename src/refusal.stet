@@ -1,11 +1,15 @@
 // Why a command wasn't carried out. A reply gives the case's name, and then its message.
-pub table Refusal | message: Str {
-  bad_command     | "that isn't a command, or it has the wrong number of words"
-  bad_motor       | "the motors are focus, iris and zoom"
-  bad_lens        | "a lens setting is unknown, out of range or impossible"
-  bad_position    | "a position is a whole number of steps"
-  bad_time        | "a time is a whole number of milliseconds, up to a day"
-  uncalibrated    | "that motor has to be calibrated first"
-  past_stop       | "that's beyond an end stop"
-  too_fast        | "the motor can't get there in that time"
+pub table Refusal  | message: Str {
+  bad_command      | "that isn't a command, or it has the wrong number of words"
+  bad_motor        | "the motors are focus, iris and zoom"
+  bad_lens         | "a lens setting is unknown, out of range or impossible"
+  bad_position     | "a position is a whole number of steps"
+  bad_time         | "a time is a whole number of milliseconds, up to a day"
+  uncalibrated     | "that motor has to be calibrated first"
+  past_stop        | "that's beyond an end stop"
+  too_fast         | "the motor can't get there in that time"
+  too_close        | "that's nearer than the lens can focus"
+  no_such_mark     | "this lens has no mark with that name"
+  conflicting_mark | "a mark higher on the ring has to be farther away, and one position has one distance"
+  too_many_marks   | "there's no room for another mark"
 }

@@ -1,0 +1,90 @@
+// The controller's map between focus positions and distances. It knows only the crew's marks and
+// the two ends of the barrel, and interpolates in 1 / distance, which a focus ring roughly follows.
+import ./lens { Steps, Travel }
+import ./optics { Distance, infinity }
+import ./refusal { Refusal }
+
+// This many fit in a reply that an Ethernet or Wi-Fi packet can carry whole.
+pub const max_marks = 40
+
+pub data Point { position: Steps, distance: Distance }
+
+pub type Scale {
+  pub readonly close_focus: Distance,
+  pub readonly travel: Travel,
+  pub readonly marks: Map<Text, Point> = Map(),
+}
+  claim every _, mark in @marks { mark.position <= @travel and mark.distance >= @close_focus }
+
+  // No two marks contradict each other.
+  claim every _, a in @marks {
+    every _, b in @marks { a.agrees_with(b) }
+  }
+
+// Whether both could be true of one lens, on which a higher position is a greater distance.
+fn Point.agrees_with(self, other: Point) -> Bool {
+  (@position - other.position).sign() == (@distance - other.distance).sign()
+}
+
+pub fn Scale.new(close_focus: Distance, travel: Travel) -> Scale { Scale { close_focus, travel } }
+
+// Adds a mark, or replaces the one that has this name.
+pub fn Scale.record(edit self, name: Str, point: Point) fails Refusal {
+  proved require point.position <= @travel
+  claim if succeeds { @marks.get(name) == point } else { identical(self, old self) }
+
+  if point.distance < @close_focus { fail :too_close }
+  if @marks.size >= max_marks and not @marks.has(name) { fail :too_many_marks }
+  if @marks.any((other, mark) => other != name and not mark.agrees_with(point)) {
+    fail :conflicting_mark
+  }
+
+  @marks[name] = point
+}
+
+pub fn Scale.erase(edit self, name: Str) fails Refusal {
+  if @marks.swap_remove(name) is none { fail :no_such_mark }
+}
+
+// Returns where to put the ring for a distance. Anything too close gets the low stop.
+pub fn Scale.position_for(self, distance: Distance) -> Steps {
+  claim result <= @travel
+
+  // A marked distance gets its mark's position, and any other stays between the marks around it.
+  claim every _, mark in @marks {
+    (mark.distance > distance or mark.position <= result)
+      and (mark.distance < distance or mark.position >= result)
+  }
+
+  (low, high) = @neighbors(distance, point => point.distance)
+  if distance <= low.distance { return low.position }
+  turned = (high.position - low.position).mul_div(
+    (distance - low.distance) * high.distance,
+    (high.distance - low.distance) * distance,
+    :half_up,
+  ) else never
+  low.position + turned
+}
+
+// Returns the distance that the marks suggest for a position.
+pub fn Scale.distance_at(self, position: Steps) -> Distance {
+  proved require position <= @travel
+
+  (low, high) = @neighbors(position, point => point.position)
+  if position == low.position { return low.distance }
+  weighted = high.distance * (high.position - position) + low.distance * (position - low.position)
+  (low.distance * high.distance).mul_div(high.position - low.position, weighted, :half_up)
+    else never
+}
+
+// Returns the nearest mark at or below `value`, and the nearest above it. Where there isn't one,
+// the end stop stands in.
+fn Scale.neighbors(self, value: Int, key: fn(Point) -> Int) -> (Point, Point) {
+  marks = @marks.values()
+  low = marks.filter(mark => key(mark) <= value).max_by(mark => mark.position)
+  high = marks.filter(mark => key(mark) > value).min_by(mark => mark.position)
+  (
+    low else Point { position: 0, distance: @close_focus },
+    high else Point { position: @travel, distance: infinity },
+  )
+}
