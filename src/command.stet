@@ -1,8 +1,10 @@
 // Reads the words of a request as a command.
 import ./lens { Lens, Ring, Steps, Travel }
-import ./optics { Aperture, Distance, FocalLength }
+import ./optics { Aperture, Distance, FocalLength, infinity }
 import ./ramp { Millis }
 import ./refusal { Refusal }
+
+const max_name_size = 12
 
 pub type Command =
   | status
@@ -10,6 +12,9 @@ pub type Command =
   | calibrate(List<Ring>)
   | move(Ring, position: Int, duration: Millis?)
   | stop
+  | mark(name: Text, Distance?)
+  | unmark(name: Text)
+  | marks
 
 pub fn parse(words: [Str]) -> Command fails Refusal {
   match words {
@@ -21,6 +26,10 @@ pub fn parse(words: [Str]) -> Command fails Refusal {
     ["move", ring, position, time] =>
       :move(parse_ring(ring), parse_position(position), parse_time(time))
     ["stop"] => :stop
+    ["mark", name] => :mark(parse_name(name), none)
+    ["mark", name, distance] => :mark(parse_name(name), parse_distance(distance))
+    ["unmark", name] => :unmark(parse_name(name))
+    ["marks"] => :marks
     else => fail :bad_command
   }
 }
@@ -31,6 +40,24 @@ fn parse_position(word: Str) -> Int fails Refusal { word.to_int() else fail :bad
 
 fn parse_time(word: Str) -> Millis fails Refusal {
   Millis.of(word.parse_digits(10) else fail :bad_time) else fail :bad_time
+}
+
+fn parse_distance(word: Str) -> Distance fails Refusal {
+  if word == "inf" { return infinity }
+  Distance.of(word.parse_digits(10) else fail :bad_distance) else fail :bad_distance
+}
+
+// A name can never be mistaken for a distance.
+fn is_name(word: Str) -> Bool {
+  word.size <= max_name_size
+    and word != "inf"
+    and word.get(0) is some(first)
+    and first.is_letter()
+    and word.bytes.all(byte => byte.is_letter() or byte.is_digit() or byte is '-' | '_')
+}
+
+fn parse_name(word: Str) -> Text fails Refusal {
+  if is_name(word) { word } else { fail :bad_name }
 }
 
 // Reads settings such as `focal=24-70`. Those that are left out keep their defaults.

@@ -38,6 +38,15 @@ pub fn pass(edit rig: Rig, ms: Int) {
   for _ in 0..ms { rig.tick() }
 }
 
+// Marks the focus ring at each position with the barrel's reading.
+pub fn set_marks(edit rig: Rig, marks: [(Str, Int)]) {
+  for (name, position) in marks {
+    tell(edit rig, ["move focus {position}"])
+    pass(edit rig, 700)
+    tell(edit rig, ["mark {name}"])
+  }
+}
+
 pub fn calibrated_rig() -> Rig {
   var rig = Rig()
   tell(edit rig, ["calibrate"])

@@ -30,6 +30,9 @@ fn run(edit rig: Rig, asked: command.Command) -> Text fails Refusal {
     :calibrate(rings) => for ring in rings { rig.calibrate(ring) }
     :move(ring, position, duration) => rig.move(ring, position, duration)
     :stop => rig.stop()
+    :mark(name, distance) => rig.mark(name, distance)
+    :unmark(name) => rig.unmark(name)
+    :marks => return reply.marks(rig)
   }
 
   reply.picture(rig)

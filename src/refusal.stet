@@ -5,6 +5,9 @@ pub table Refusal  | message: Str {
   bad_lens         | "a lens setting is unknown, out of range or impossible"
   bad_position     | "a position is a whole number of steps"
   bad_time         | "a time is a whole number of milliseconds, up to a day"
+  bad_distance     | "a distance is 1 to 1000000 whole millimeters, or inf"
+  bad_name         | "a name is up to 12 letters, digits, - and _, begins with a letter, and isn't inf"
+  moving           | "focus has to be still to take a mark"
   uncalibrated     | "that motor has to be calibrated first"
   past_stop        | "that's beyond an end stop"
   too_fast         | "the motor can't get there in that time"

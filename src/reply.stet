@@ -18,7 +18,8 @@ pub fn picture(rig: Rig) -> Text {
 pub fn status(rig: Rig) -> Text {
   setting = rig.setting()
   motors = Ring.all.map(ring => motor_fields(ring.name, rig.motor(ring))).join(" ")
-  "{picture(rig)} focal={setting.focal_length}"
+  estimate = rig.estimated_focus().map(value => distance(value)) else "none"
+  "{picture(rig)} estimate={estimate} focal={setting.focal_length}"
     + " aperture={setting.aperture / 10}.{setting.aperture % 10} {motors}"
 }
 
@@ -33,6 +34,18 @@ fn motor_fields(name: Str, motor: Motor) -> Text {
       "{name}.state={state} {hardware} {name}.travel={known.travel} {name}.slack={known.slack}"
     }
   }
+}
+
+// Lists the marks from near to far.
+pub fn marks(rig: Rig) -> Text {
+  items = rig.scale.marks.entry_list()
+    .sorted_by(mark => mark.value.position)
+    .map(mark => "{mark.key}:{mark.value.position}:{distance(mark.value.distance)}")
+  "{picture(rig)} marks={listed(items)}"
+}
+
+fn listed(items: [Text]) -> Text {
+  if items.is_empty() { "none" } else { items.join(",") }
 }
 
 fn distance(value: Distance) -> Text {

@@ -2,13 +2,15 @@
 import ./gear { Gear }
 import ./lens { Lens, Ring, Steps }
 import ./motor { Motor, Reckoning }
-import ./optics { Setting }
+import ./optics { Distance, Setting }
 import ./ramp { Millis }
 import ./refusal { Refusal }
+import ./scale { Point, Scale }
 
 pub type Rig {
   pub readonly time: Int = 0,  // milliseconds since the start
   pub readonly lens: Lens,
+  pub readonly scale: Scale,
   motors: [Motor; 3],  // in the order of Ring
 }
   // Every motor is geared to the lens that's mounted now.
@@ -16,7 +18,17 @@ pub type Rig {
     each.gear.travel == @lens.travel and each.gear.slack == @lens.slack
   }
 
-pub fn Rig.new() -> Rig { Rig { lens: Lens {}, motors: motors_for(Lens {}) } }
+  claim @scale.travel == @lens.travel
+
+pub fn Rig.new() -> Rig { fresh(Lens {}) }
+
+fn fresh(mounted: Lens) -> Rig {
+  Rig {
+    lens: mounted,
+    scale: Scale(mounted.close_focus, mounted.travel),
+    motors: motors_for(mounted),
+  }
+}
 
 fn motors_for(mounted: Lens) -> [Motor; 3] {
   [motor_for(mounted, :focus), motor_for(mounted, :iris), motor_for(mounted, :zoom)]
@@ -30,10 +42,10 @@ pub fn Rig.motor(self, ring: Ring) -> Motor { @motors[Int(ring)] }
 
 // Changes the lens, even if it's for one just like it.
 pub fn Rig.mount(edit self, mounted: Lens) {
-  claim @lens == mounted
+  claim @lens == mounted and @scale.marks.is_empty()
   claim every ring: Ring { @motor(ring).state is :uncalibrated }
 
-  self = Rig { time: @time, lens: mounted, motors: motors_for(mounted) }
+  self = Rig { ..fresh(mounted), time: @time }
 }
 
 pub fn Rig.calibrate(edit self, ring: Ring) { @motors[Int(ring)].calibrate() }
@@ -66,6 +78,24 @@ fn Rig.reckoning(self, ring: Ring) -> Reckoning fails Refusal {
 
 fn check_time(known: Reckoning, from: Steps, to: Steps, duration: Millis?) fails Refusal {
   if duration is some(allowed) and allowed < known.least_time(from, to) { fail :too_fast }
+}
+
+// Names the focus ring's position. With no distance from a tape measure, it reads the barrel.
+pub fn Rig.mark(edit self, name: Str, measured: Distance?) fails Refusal {
+  claim if succeeds {
+    @scale.marks.get(name) is some(point) and point.position == @motor(:focus).gear.position
+  }
+
+  known = @reckoning(:focus)
+  if @motor(:focus).is_moving() { fail :moving }
+  @scale.record(name, Point { position: known.position, distance: measured else @setting().focus })
+}
+
+pub fn Rig.unmark(edit self, name: Str) fails Refusal { @scale.erase(name) }
+
+// Where the controller believes that focus is. It has no idea until the motor is calibrated.
+pub fn Rig.estimated_focus(self) -> Distance? {
+  @scale.distance_at((try @motor(:focus).reckoning()).position)
 }
 
 pub fn Rig.stop(edit self) {

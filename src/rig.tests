@@ -1,4 +1,4 @@
-import ./helpers { calibrated_rig, outcome, pass, status, tell }
+import ./helpers { ask, calibrated_rig, field, outcome, pass, set_marks, status, tell }
 
 test "each motor is calibrated by itself, and it takes time" {
   var rig = Rig()
@@ -91,4 +91,38 @@ test "stop halts a move, and abandons a calibration" {
   tell(edit rig, ["stop"])
   pass(edit rig, 2000)
   expect status(edit rig, "focus.position focus.state zoom.state") == "3500 ready uncalibrated"
+}
+
+fn listed_marks(edit rig: Rig) -> Text { field(ask(edit rig, "marks"), "marks") }
+
+test "a mark takes its distance from the tape or the barrel, and corrects the estimate" {
+  var rig = calibrated_rig()
+  expect status(edit rig, "focus estimate") == "1142 1000"
+  tell(edit rig, ["mark door 1150"])
+  expect status(edit rig, "focus estimate") == "1142 1150"
+  set_marks(edit rig, [("hills", 6000), ("cup", 1500)])
+  expect listed_marks(edit rig) == "cup:1500:711,door:3000:1150,hills:6000:inf"
+  tell(edit rig, ["unmark door"])
+  expect listed_marks(edit rig) == "cup:1500:711,hills:6000:inf"
+  expect outcome(edit rig, "unmark door") == "no_such_mark"
+}
+
+test "a mark needs a calibrated motor that's still, a name and a possible distance" {
+  var rig = calibrated_rig()
+  expect outcome(edit rig, "mark {each("inf", "2m", "a,b", "thirteenchars")}") == "bad_name"
+  expect outcome(edit rig, "mark a 0") == "bad_distance"
+  expect outcome(edit rig, "mark a 499") == "too_close"
+  tell(edit rig, ["move focus 0"])
+  expect outcome(edit rig, "mark a") == "moving"
+  tell(edit rig, ["calibrate"])
+  expect outcome(edit rig, "mark a") == "uncalibrated"
+}
+
+test "marks outlast a calibration, but not a lens change" {
+  var rig = calibrated_rig()
+  tell(edit rig, ["mark a", "calibrate"])
+  pass(edit rig, 2000)
+  expect listed_marks(edit rig) == "a:3000:1142"
+  tell(edit rig, ["mount"])
+  expect listed_marks(edit rig) == "none"
 }

@@ -73,8 +73,12 @@ pub fn Scale.distance_at(self, position: Steps) -> Distance {
   (low, high) = @neighbors(position, point => point.position)
   if position == low.position { return low.distance }
   weighted = high.distance * (high.position - position) + low.distance * (position - low.position)
-  (low.distance * high.distance).mul_div(high.position - low.position, weighted, :half_up)
-    else never
+  beyond = (high.distance - low.distance).mul_div(
+    low.distance * (position - low.position),
+    weighted,
+    :half_up,
+  ) else never
+  low.distance + beyond
 }
 
 // Returns the nearest mark at or below `value`, and the nearest above it. Where there isn't one,
