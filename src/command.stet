@@ -3,6 +3,7 @@ import ./lens { Lens, Ring, Steps, Travel }
 import ./optics { Aperture, Distance, FocalLength, infinity }
 import ./ramp { Millis }
 import ./refusal { Refusal }
+import ./scale { Target }
 
 const max_name_size = 12
 
@@ -15,6 +16,8 @@ pub type Command =
   | mark(name: Text, Distance?)
   | unmark(name: Text)
   | marks
+  | pull(to: Target, duration: Millis?)
+  | pull_between(from: Target, to: Target, duration: Millis)
 
 pub fn parse(words: [Str]) -> Command fails Refusal {
   match words {
@@ -30,6 +33,10 @@ pub fn parse(words: [Str]) -> Command fails Refusal {
     ["mark", name, distance] => :mark(parse_name(name), parse_distance(distance))
     ["unmark", name] => :unmark(parse_name(name))
     ["marks"] => :marks
+    ["pull", to] => :pull(parse_target(to), none)
+    ["pull", to, time] => :pull(parse_target(to), parse_time(time))
+    ["pull", from, to, time] =>
+      :pull_between(parse_target(from), parse_target(to), parse_time(time))
     else => fail :bad_command
   }
 }
@@ -58,6 +65,10 @@ fn is_name(word: Str) -> Bool {
 
 fn parse_name(word: Str) -> Text fails Refusal {
   if is_name(word) { word } else { fail :bad_name }
+}
+
+fn parse_target(word: Str) -> Target fails Refusal {
+  if is_name(word) { :mark(word) } else { :distance(parse_distance(word)) }
 }
 
 // Reads settings such as `focal=24-70`. Those that are left out keep their defaults.

@@ -33,6 +33,8 @@ fn run(edit rig: Rig, asked: command.Command) -> Text fails Refusal {
     :mark(name, distance) => rig.mark(name, distance)
     :unmark(name) => rig.unmark(name)
     :marks => return reply.marks(rig)
+    :pull(to, duration) => rig.pull(to, duration)
+    :pull_between(from, to, duration) => rig.pull_between(from, to, duration)
   }
 
   reply.picture(rig)

@@ -12,7 +12,7 @@ pub fn picture(rig: Rig) -> Text {
   setting = rig.setting()
   depth = setting.depth_of_field()
   "ok time={rig.time} focus={distance(setting.focus)}"
-    + " near={distance(depth.near)} far={distance(depth.far)}"
+    + " near={distance(depth.near)} far={distance(depth.far)} eta={rig.focus_eta()}"
 }
 
 pub fn status(rig: Rig) -> Text {

@@ -5,13 +5,19 @@ import ./motor { Motor, Reckoning }
 import ./optics { Distance, Setting }
 import ./ramp { Millis }
 import ./refusal { Refusal }
-import ./scale { Point, Scale }
+import ./scale { Point, Scale, Target }
+
+// What the focus motor is to do, beyond finishing its move.
+type Plan =
+  | nothing
+  | then_pull(to: Steps, duration: Millis)  // It's on its way to the start of a pull.
 
 pub type Rig {
   pub readonly time: Int = 0,  // milliseconds since the start
   pub readonly lens: Lens,
   pub readonly scale: Scale,
   motors: [Motor; 3],  // in the order of Ring
+  plan: Plan = :nothing,
 }
   // Every motor is geared to the lens that's mounted now.
   claim every each in @motors {
@@ -19,6 +25,13 @@ pub type Rig {
   }
 
   claim @scale.travel == @lens.travel
+
+  // A pull that's waiting to start is still possible in its time.
+  claim if @plan is :then_pull(to, duration) {
+    @motors[Int(Ring.focus)].state is :calibrated(known, move)
+      and to <= known.travel
+      and duration >= known.least_time(move.goal, to)
+  }
 
 pub fn Rig.new() -> Rig { fresh(Lens {}) }
 
@@ -48,7 +61,10 @@ pub fn Rig.mount(edit self, mounted: Lens) {
   self = Rig { ..fresh(mounted), time: @time }
 }
 
-pub fn Rig.calibrate(edit self, ring: Ring) { @motors[Int(ring)].calibrate() }
+pub fn Rig.calibrate(edit self, ring: Ring) {
+  if ring is :focus { @plan = :nothing }
+  @motors[Int(ring)].calibrate()
+}
 
 // Turns a ring to a position. With no duration, it goes as fast as it can.
 pub fn Rig.move(edit self, ring: Ring, position: Int, duration: Millis?) fails Refusal {
@@ -63,7 +79,43 @@ pub fn Rig.move(edit self, ring: Ring, position: Int, duration: Millis?) fails R
   known = @reckoning(ring)
   if not (0 <= position <= known.travel) { fail :past_stop }
   check_time(known, known.position, position, duration)
+  if ring is :focus { @plan = :nothing }
   @motors[Int(ring)].move_to(position, duration else 0)
+}
+
+// Pulls focus from wherever it is now.
+pub fn Rig.pull(edit self, to: Target, duration: Millis?) fails Refusal {
+  claim if fails { identical(self, old self) }
+  claim if (old self).motor(:focus).state is not :calibrated(_, _) { fails }
+  claim if succeeds and to is :mark(name) {
+    @scale.marks.get(name) is some(point)
+      and is_heading_for(@motor(:focus), point.position, duration)
+  }
+
+  _ = @reckoning(:focus)  // This is the refusal to give first, since it's why marks are missing.
+  @move(:focus, @scale.locate(to), duration)
+}
+
+// Goes to `from` as fast as it can, and only then starts the timed pull.
+pub fn Rig.pull_between(edit self, from: Target, to: Target, duration: Millis) fails Refusal {
+  claim if fails { identical(self, old self) }
+  claim if (old self).motor(:focus).state is not :calibrated(_, _) { fails }
+  claim if succeeds and to is :mark(name) {
+    @scale.marks.get(name) is some(point) and @plan == :then_pull(point.position, duration)
+  }
+
+  known = @reckoning(:focus)
+  start = @scale.locate(from)
+  end = @scale.locate(to)
+  check_time(known, start, end, duration)
+  @move(:focus, start, none)
+  @plan = :then_pull(end, duration)
+}
+
+// How many milliseconds are left of the focus motor's move or pull.
+pub fn Rig.focus_eta(self) -> Int {
+  :calibrated(_, move) = @motor(:focus).state else return 0
+  move.ramp.time_left + if @plan is :then_pull(_, duration) { duration } else { 0 }
 }
 
 spec fn is_heading_for(driven: Motor, position: Int, duration: Millis?) -> Bool {
@@ -99,6 +151,7 @@ pub fn Rig.estimated_focus(self) -> Distance? {
 }
 
 pub fn Rig.stop(edit self) {
+  @plan = :nothing
   for edit each in @motors { each.stop() }
 }
 
@@ -111,7 +164,22 @@ pub fn Rig.tick(edit self) {
   }
 
   @time += 1
+  @steer_focus()
   for edit each in @motors { each.tick() }
+}
+
+fn Rig.steer_focus(edit self) {
+  claim if old @plan is :then_pull(to, duration) {
+    identical(self, old self) or is_heading_for(@motor(:focus), to, duration)
+  }
+
+  match @plan {
+    :nothing => {}
+    :then_pull(to, duration) => if not @motor(:focus).is_moving() {
+      @plan = :nothing
+      @motors[Int(Ring.focus)].move_to(to, duration)
+    }
+  }
 }
 
 // How the lens is really set, whatever the motors believe.

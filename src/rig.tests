@@ -126,3 +126,58 @@ test "marks outlast a calibration, but not a lens change" {
   tell(edit rig, ["mount"])
   expect listed_marks(edit rig) == "none"
 }
+
+fn marked_rig() -> Rig {
+  var rig = calibrated_rig()
+  set_marks(edit rig, [("cup", 1500), ("door", 3000), ("gate", 4500)])
+  rig
+}
+
+test "a mark lands on the same lens position from either direction" {
+  var rig = marked_rig()
+  tell(edit rig, ["pull {each("cup", "gate", "inf", "500", "1143", "1141")}"])
+  pass(edit rig, 700)
+  tell(edit rig, [each("pull door", "pull door 1000", "pull 1142 1000")])
+  pass(edit rig, 1000)
+  expect status(edit rig, "focus.position focus focus.stalls") == "3000 1142 2"
+}
+
+test "a pull between marks hurries to the first, and takes the set time to the second" {
+  var rig = marked_rig()
+  expect field(ask(edit rig, "pull cup gate 2000"), "eta") == "2304"
+  pass(edit rig, 304)
+  expect status(edit rig, "focus.position eta") == "1500 2000"
+  pass(edit rig, 1000)
+  expect status(edit rig, "focus.position eta") == "3000 1000"
+  pass(edit rig, 999)
+  expect status(edit rig, "focus.position focus.state") == "4498 moving"
+  pass(edit rig, 1)
+  expect status(edit rig, "focus.position focus.state eta") == "4500 ready 0"
+}
+
+test "a pull that's refused leaves the one under way alone" {
+  var rig = marked_rig()
+  tell(edit rig, ["pull cup gate 2000"])
+  before = copy rig
+  expect outcome(edit rig, "pull cup gate 303") == "too_fast"
+  expect outcome(edit rig, "pull door 0") == "too_fast"
+  expect outcome(edit rig, "pull cup window 1000") == "no_such_mark"
+  expect outcome(edit rig, "pull 499") == "too_close"
+  expect outcome(edit rig, "pull cup gate") == "bad_time"
+  expect rig == before
+}
+
+test "a new order for focus cancels a pull that hasn't started, but one for the iris doesn't" {
+  var rig = marked_rig()
+  (order, position) = each(
+    ("stop", "4500"),
+    ("pull door", "3000"),
+    ("calibrate focus", "4500"),
+    ("mount", "3000"),
+    ("move iris 100", "6000"),
+    ("calibrate iris", "6000"),
+  )
+  tell(edit rig, ["pull cup inf 1000", order])
+  pass(edit rig, 3000)
+  expect status(edit rig, "focus.position") == position
+}

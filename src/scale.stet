@@ -9,6 +9,9 @@ pub const max_marks = 40
 
 pub data Point { position: Steps, distance: Distance }
 
+// Somewhere to pull focus to.
+pub type Target = mark(name: Text) | distance(Distance)
+
 pub type Scale {
   pub readonly close_focus: Distance,
   pub readonly travel: Travel,
@@ -44,6 +47,17 @@ pub fn Scale.record(edit self, name: Str, point: Point) fails Refusal {
 
 pub fn Scale.erase(edit self, name: Str) fails Refusal {
   if @marks.swap_remove(name) is none { fail :no_such_mark }
+}
+
+pub fn Scale.locate(self, target: Target) -> Steps fails Refusal {
+  match target {
+    :mark(name) => (@marks.get(name) else fail :no_such_mark).position
+    :distance(distance) => if distance < @close_focus {
+      fail :too_close
+    } else {
+      @position_for(distance)
+    }
+  }
 }
 
 // Returns where to put the ring for a distance. Anything too close gets the low stop.
