@@ -18,6 +18,9 @@ pub type Command =
   | marks
   | pull(to: Target, duration: Millis?)
   | pull_between(from: Target, to: Target, duration: Millis)
+  | place_actor(Distance?)
+  | walk_actor(to: Distance, duration: Millis)
+  | cross(Distance, duration: Millis)
 
 pub fn parse(words: [Str]) -> Command fails Refusal {
   match words {
@@ -37,6 +40,10 @@ pub fn parse(words: [Str]) -> Command fails Refusal {
     ["pull", to, time] => :pull(parse_target(to), parse_time(time))
     ["pull", from, to, time] =>
       :pull_between(parse_target(from), parse_target(to), parse_time(time))
+    ["actor", "none"] => :place_actor(none)
+    ["actor", distance] => :place_actor(parse_distance(distance))
+    ["actor", distance, time] => :walk_actor(parse_distance(distance), parse_time(time))
+    ["cross", distance, time] => :cross(parse_distance(distance), parse_time(time))
     else => fail :bad_command
   }
 }

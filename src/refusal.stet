@@ -15,4 +15,7 @@ pub table Refusal  | message: Str {
   no_such_mark     | "this lens has no mark with that name"
   conflicting_mark | "a mark higher on the ring has to be farther away, and one position has one distance"
   too_many_marks   | "there's no room for another mark"
+  no_actor         | "the actor has to be placed before they can walk"
+  occupied         | "someone is already crossing there"
+  too_many_people  | "there's no room for another person"
 }

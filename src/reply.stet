@@ -13,14 +13,15 @@ pub fn picture(rig: Rig) -> Text {
   depth = setting.depth_of_field()
   "ok time={rig.time} focus={distance(setting.focus)}"
     + " near={distance(depth.near)} far={distance(depth.far)} eta={rig.focus_eta()}"
+    + " actor={distance(rig.stage.actor())}"
 }
 
 pub fn status(rig: Rig) -> Text {
   setting = rig.setting()
+  f_number = "{setting.aperture / 10}.{setting.aperture % 10}"
   motors = Ring.all.map(ring => motor_fields(ring.name, rig.motor(ring))).join(" ")
-  estimate = rig.estimated_focus().map(value => distance(value)) else "none"
-  "{picture(rig)} estimate={estimate} focal={setting.focal_length}"
-    + " aperture={setting.aperture / 10}.{setting.aperture % 10} {motors}"
+  "{picture(rig)} range={distance(rig.stage.range())} estimate={distance(rig.estimated_focus())}"
+    + " focal={setting.focal_length} aperture={f_number} {motors}"
 }
 
 // The position and the stalls are the hardware's. The travel and the slack are as measured.
@@ -48,6 +49,7 @@ fn listed(items: [Text]) -> Text {
   if items.is_empty() { "none" } else { items.join(",") }
 }
 
-fn distance(value: Distance) -> Text {
-  if value == infinity { "inf" } else { "{value}" }
+fn distance(value: Distance?) -> Text {
+  millimeters = value else return "none"
+  if millimeters == infinity { "inf" } else { "{millimeters}" }
 }

@@ -6,6 +6,7 @@ import ./optics { Distance, Setting }
 import ./ramp { Millis }
 import ./refusal { Refusal }
 import ./scale { Point, Scale, Target }
+import ./stage { Stage }
 
 // What the focus motor is to do, beyond finishing its move.
 type Plan =
@@ -18,6 +19,7 @@ pub type Rig {
   pub readonly scale: Scale,
   motors: [Motor; 3],  // in the order of Ring
   plan: Plan = :nothing,
+  pub stage: Stage = Stage(),
 }
   // Every motor is geared to the lens that's mounted now.
   claim every each in @motors {
@@ -58,7 +60,7 @@ pub fn Rig.mount(edit self, mounted: Lens) {
   claim @lens == mounted and @scale.marks.is_empty()
   claim every ring: Ring { @motor(ring).state is :uncalibrated }
 
-  self = Rig { ..fresh(mounted), time: @time }
+  self = Rig { ..fresh(mounted), time: @time, stage: @stage }
 }
 
 pub fn Rig.calibrate(edit self, ring: Ring) {
@@ -164,6 +166,7 @@ pub fn Rig.tick(edit self) {
   }
 
   @time += 1
+  @stage.tick()
   @steer_focus()
   for edit each in @motors { each.tick() }
 }

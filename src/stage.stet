@@ -1,0 +1,54 @@
+// What's really in front of the camera: one actor, and any people who are crossing the shot.
+import ./optics { Distance }
+import ./ramp { Millis, Ramp }
+import ./refusal { Refusal }
+
+const max_passers = 1000
+
+// Two people can't cross nearer to each other than this many millimeters.
+const body_depth = 100
+
+type Walk { from: Distance, to: Distance, ramp: Ramp }
+
+// Someone who walks across the shot, and so keeps their distance from the camera.
+type Passer { distance: Distance, time_left: Millis }
+
+pub type Stage { walk: Walk? = none, passers: List<Passer> = [] }
+
+pub fn Stage.new() -> Stage { Stage {} }
+
+// Returns none if the actor is off stage.
+pub fn Stage.actor(self) -> Distance? {
+  Walk { from, to, ramp } = try @walk
+  left = ramp.share_left(u32((to - from).abs()))
+  if from < to { to - left } else { to + left }
+}
+
+// What the rangefinder reads, which is whoever is nearest. It reads nothing on an empty stage.
+pub fn Stage.range(self) -> Distance? {
+  var nearest = @actor()
+  for passer in @passers { nearest = min(nearest else passer.distance, passer.distance) }
+  nearest
+}
+
+// Stands the actor at a distance, or takes them off stage.
+pub fn Stage.place_actor(edit self, distance: Distance?) {
+  @walk = distance.map(at => Walk { from: at, to: at, ramp: Ramp(0) })
+}
+
+pub fn Stage.walk_actor(edit self, to: Distance, duration: Millis) fails Refusal {
+  @walk = Walk { from: @actor() else fail :no_actor, to, ramp: Ramp(duration) }
+}
+
+pub fn Stage.cross(edit self, distance: Distance, duration: Millis) fails Refusal {
+  if @passers.size >= max_passers { fail :too_many_people }
+  if @passers.any(passer => (passer.distance - distance).abs() < body_depth) { fail :occupied }
+  @passers.push(Passer { distance, time_left: duration })
+}
+
+// Lets one millisecond pass. Someone who crosses for n ms is there after each of the next n ticks.
+pub fn Stage.tick(edit self) {
+  if edit @walk is some(walk) { walk.ramp.tick() }
+  @passers.retain(passer => passer.time_left > 0)
+  for edit passer in @passers { passer.time_left -= 1 }
+}
