@@ -21,6 +21,8 @@ pub type Command =
   | place_actor(Distance?)
   | walk_actor(to: Distance, duration: Millis)
   | cross(Distance, duration: Millis)
+  | moments
+  | new_take
 
 pub fn parse(words: [Str]) -> Command fails Refusal {
   match words {
@@ -44,6 +46,8 @@ pub fn parse(words: [Str]) -> Command fails Refusal {
     ["actor", distance] => :place_actor(parse_distance(distance))
     ["actor", distance, time] => :walk_actor(parse_distance(distance), parse_time(time))
     ["cross", distance, time] => :cross(parse_distance(distance), parse_time(time))
+    ["moments"] => :moments
+    ["take"] => :new_take
     else => fail :bad_command
   }
 }

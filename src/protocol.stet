@@ -38,6 +38,8 @@ fn run(edit rig: Rig, asked: command.Command) -> Text fails Refusal {
     :place_actor(distance) => rig.stage.place_actor(distance)
     :walk_actor(to, duration) => rig.stage.walk_actor(to, duration)
     :cross(distance, duration) => rig.stage.cross(distance, duration)
+    :moments => return reply.moments(rig)
+    :new_take => rig.start_take()
   }
 
   reply.picture(rig)

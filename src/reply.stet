@@ -13,7 +13,8 @@ pub fn picture(rig: Rig) -> Text {
   depth = setting.depth_of_field()
   "ok time={rig.time} focus={distance(setting.focus)}"
     + " near={distance(depth.near)} far={distance(depth.far)} eta={rig.focus_eta()}"
-    + " actor={distance(rig.stage.actor())}"
+    + " actor={distance(rig.stage.actor())} soft={if rig.is_soft() { "yes" } else { "no" }}"
+    + " soft_moments={rig.soft_log.count} soft_ms={rig.soft_log.total_ms}"
 }
 
 pub fn status(rig: Rig) -> Text {
@@ -43,6 +44,11 @@ pub fn marks(rig: Rig) -> Text {
     .sorted_by(mark => mark.value.position)
     .map(mark => "{mark.key}:{mark.value.position}:{distance(mark.value.distance)}")
   "{picture(rig)} marks={listed(items)}"
+}
+
+pub fn moments(rig: Rig) -> Text {
+  items = rig.soft_log.latest.map(moment => "{moment.first}-{moment.last}")
+  "{picture(rig)} moments={listed(items)}"
 }
 
 fn listed(items: [Text]) -> Text {

@@ -6,6 +6,7 @@ import ./optics { Distance, Setting }
 import ./ramp { Millis }
 import ./refusal { Refusal }
 import ./scale { Point, Scale, Target }
+import ./soft_log { SoftLog }
 import ./stage { Stage }
 
 // What the focus motor is to do, beyond finishing its move.
@@ -20,6 +21,7 @@ pub type Rig {
   motors: [Motor; 3],  // in the order of Ring
   plan: Plan = :nothing,
   pub stage: Stage = Stage(),
+  pub readonly soft_log: SoftLog = SoftLog(),
 }
   // Every motor is geared to the lens that's mounted now.
   claim every each in @motors {
@@ -60,7 +62,7 @@ pub fn Rig.mount(edit self, mounted: Lens) {
   claim @lens == mounted and @scale.marks.is_empty()
   claim every ring: Ring { @motor(ring).state is :uncalibrated }
 
-  self = Rig { ..fresh(mounted), time: @time, stage: @stage }
+  self = Rig { ..fresh(mounted), time: @time, stage: @stage, soft_log: @soft_log }
 }
 
 pub fn Rig.calibrate(edit self, ring: Ring) {
@@ -165,10 +167,14 @@ pub fn Rig.tick(edit self) {
     }
   }
 
+  // Every millisecond that ends with the actor soft is counted, and no other.
+  claim @soft_log.total_ms == old @soft_log.total_ms + if @is_soft() { 1 } else { 0 }
+
   @time += 1
   @stage.tick()
   @steer_focus()
   for edit each in @motors { each.tick() }
+  if @is_soft() { @soft_log.record(@time) }
 }
 
 fn Rig.steer_focus(edit self) {
@@ -193,3 +199,10 @@ pub fn Rig.setting(self) -> Setting {
     @motor(:zoom).gear.position,
   )
 }
+
+// Whether the actor is outside the depth of field, even if someone is hiding them.
+pub fn Rig.is_soft(self) -> Bool {
+  @stage.actor() is some(distance) and not @setting().depth_of_field().has(distance)
+}
+
+pub fn Rig.start_take(edit self) { @soft_log = SoftLog() }
