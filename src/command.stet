@@ -18,6 +18,7 @@ pub type Command =
   | marks
   | pull(to: Target, duration: Millis?)
   | pull_between(from: Target, to: Target, duration: Millis)
+  | follow(delay: Millis)
   | place_actor(Distance?)
   | walk_actor(to: Distance, duration: Millis)
   | cross(Distance, duration: Millis)
@@ -42,6 +43,7 @@ pub fn parse(words: [Str]) -> Command fails Refusal {
     ["pull", to, time] => :pull(parse_target(to), parse_time(time))
     ["pull", from, to, time] =>
       :pull_between(parse_target(from), parse_target(to), parse_time(time))
+    ["follow", delay] => :follow(parse_time(delay))
     ["actor", "none"] => :place_actor(none)
     ["actor", distance] => :place_actor(parse_distance(distance))
     ["actor", distance, time] => :walk_actor(parse_distance(distance), parse_time(time))

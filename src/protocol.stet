@@ -35,6 +35,7 @@ fn run(edit rig: Rig, asked: command.Command) -> Text fails Refusal {
     :marks => return reply.marks(rig)
     :pull(to, duration) => rig.pull(to, duration)
     :pull_between(from, to, duration) => rig.pull_between(from, to, duration)
+    :follow(delay) => rig.follow(delay)
     :place_actor(distance) => rig.stage.place_actor(distance)
     :walk_actor(to, duration) => rig.stage.walk_actor(to, duration)
     :cross(distance, duration) => rig.stage.cross(distance, duration)

@@ -22,7 +22,7 @@ pub fn status(rig: Rig) -> Text {
   f_number = "{setting.aperture / 10}.{setting.aperture % 10}"
   motors = Ring.all.map(ring => motor_fields(ring.name, rig.motor(ring))).join(" ")
   "{picture(rig)} range={distance(rig.stage.range())} estimate={distance(rig.estimated_focus())}"
-    + " focal={setting.focal_length} aperture={f_number} {motors}"
+    + " subject={distance(rig.subject())} focal={setting.focal_length} aperture={f_number} {motors}"
 }
 
 // The position and the stalls are the hardware's. The travel and the slack are as measured.

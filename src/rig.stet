@@ -1,4 +1,5 @@
 // The whole simulation. It uses no clock or network, and moves on one millisecond at a time.
+import ./follower { Follower, Sighting, next_sighting }
 import ./gear { Gear }
 import ./lens { Lens, Ring, Steps }
 import ./motor { Motor, Reckoning }
@@ -13,6 +14,7 @@ import ./stage { Stage }
 type Plan =
   | nothing
   | then_pull(to: Steps, duration: Millis)  // It's on its way to the start of a pull.
+  | follow(Follower)
 
 pub type Rig {
   pub readonly time: Int = 0,  // milliseconds since the start
@@ -21,6 +23,7 @@ pub type Rig {
   motors: [Motor; 3],  // in the order of Ring
   plan: Plan = :nothing,
   pub stage: Stage = Stage(),
+  sighting: Sighting? = none,  // who the rangefinder sees, whether or not focus is following it
   pub readonly soft_log: SoftLog = SoftLog(),
 }
   // Every motor is geared to the lens that's mounted now.
@@ -36,6 +39,8 @@ pub type Rig {
       and to <= known.travel
       and duration >= known.least_time(move.goal, to)
   }
+
+  claim if @plan is :follow(_) { @motors[Int(Ring.focus)].state is :calibrated(_, _) }
 
 pub fn Rig.new() -> Rig { fresh(Lens {}) }
 
@@ -62,7 +67,13 @@ pub fn Rig.mount(edit self, mounted: Lens) {
   claim @lens == mounted and @scale.marks.is_empty()
   claim every ring: Ring { @motor(ring).state is :uncalibrated }
 
-  self = Rig { ..fresh(mounted), time: @time, stage: @stage, soft_log: @soft_log }
+  self = Rig {
+    ..fresh(mounted),
+    time: @time,
+    stage: @stage,
+    sighting: @sighting,
+    soft_log: @soft_log,
+  }
 }
 
 pub fn Rig.calibrate(edit self, ring: Ring) {
@@ -114,6 +125,20 @@ pub fn Rig.pull_between(edit self, from: Target, to: Target, duration: Millis) f
   check_time(known, start, end, duration)
   @move(:focus, start, none)
   @plan = :then_pull(end, duration)
+}
+
+// Follows the rangefinder until focus gets another order. It starts from where focus is, and not
+// from the next reading, which may be someone who is crossing just now.
+pub fn Rig.follow(edit self, delay: Millis) fails Refusal {
+  claim fails == ((old self).motor(:focus).state is not :calibrated(_, _))
+
+  subject = @subject() else @estimated_focus() else fail :uncalibrated
+  @plan = :follow(Follower { subject, delay })
+}
+
+// The distance that focus is following, if it is.
+pub fn Rig.subject(self) -> Distance? {
+  if @plan is :follow(follower) { follower.subject } else { none }
 }
 
 // How many milliseconds are left of the focus motor's move or pull.
@@ -172,6 +197,7 @@ pub fn Rig.tick(edit self) {
 
   @time += 1
   @stage.tick()
+  @sighting = @stage.range().map(reading => next_sighting(@sighting, reading))
   @steer_focus()
   for edit each in @motors { each.tick() }
   if @is_soft() { @soft_log.record(@time) }
@@ -187,6 +213,12 @@ fn Rig.steer_focus(edit self) {
     :then_pull(to, duration) => if not @motor(:focus).is_moving() {
       @plan = :nothing
       @motors[Int(Ring.focus)].move_to(to, duration)
+    }
+    :follow(follower) => {
+      var next = follower
+      if @sighting is some(seen) { next.see(seen) }
+      @plan = :follow(next)
+      @motors[Int(Ring.focus)].move_to(@scale.position_for(next.subject))
     }
   }
 }

@@ -181,3 +181,103 @@ test "a new order for focus cancels a pull that hasn't started, but one for the 
   pass(edit rig, 3000)
   expect status(edit rig, "focus.position") == position
 }
+
+// Returns a rig that's following an actor at 3 m, with a delay of 500 ms, as a take begins.
+fn following_rig() -> Rig {
+  var rig = marked_rig()
+  tell(edit rig, ["actor 3000", "follow 500"])
+  pass(edit rig, 1000)
+  tell(edit rig, ["take"])
+  rig
+}
+
+test "an actor who walks to and fro stays sharp, despite the slack" {
+  var rig = following_rig()
+  for walk in ["actor 1000 2000", "actor 8000 3000", "actor 900 4000", "actor 1500 1000"] {
+    tell(edit rig, [walk])
+    pass(edit rig, 4000)
+  }
+
+  expect status(edit rig, "subject soft_ms focus.stalls") == "1500 0 2"
+}
+
+test "an obstruction 1 ms short of the delay doesn't move the ring, and one that lasts it does" {
+  var rig = following_rig()
+  position = rig.motor(:focus).gear.position
+  tell(edit rig, ["cross 1000 499"])
+  for _ in 0..1000 {
+    rig.tick()
+    expect rig.motor(:focus).gear.position == position
+  }
+
+  tell(edit rig, ["cross 1000 500"])
+  pass(edit rig, 500)
+  expect rig.subject() == 1000
+  pass(edit rig, 100)
+  expect rig.subject() == 3000 and rig.motor(:focus).gear.position == position
+}
+
+test "starting to follow, or changing the delay, while someone crosses doesn't focus on them" {
+  var rig = following_rig()
+  tell(edit rig, [each("stop", "status"), "cross 1000 700"])
+  pass(edit rig, 300)
+  tell(edit rig, ["follow 800"])
+  pass(edit rig, 1000)
+  expect status(edit rig, "subject soft_ms") == "3000 0"
+}
+
+test "an actor who has been in view for the delay is picked up as soon as following starts" {
+  var rig = marked_rig()
+  tell(edit rig, ["actor 900"])
+  pass(edit rig, 500)
+  tell(edit rig, ["follow 500"])
+  pass(edit rig, 1)
+  expect rig.subject() == 900
+}
+
+test "an actor who walks on behind a passer-by is sharp again just after" {
+  var rig = following_rig()
+  tell(edit rig, ["actor {each(1500, 4500)} 1500", "cross 1000 400"])
+  pass(edit rig, 430)
+  expect status(edit rig, "soft soft_moments") == "no 1"
+}
+
+test "an actor who comes too close goes soft, and the motor rests at its stop" {
+  var rig = following_rig()
+  tell(edit rig, ["actor 200 3000"])
+  pass(edit rig, 4000)
+  expect status(edit rig, "soft focus focus.position focus.stalls") == "yes 500 0 2"
+}
+
+test "focus holds on an empty stage, and any other order for focus ends following" {
+  var rig = following_rig()
+  tell(edit rig, ["actor none"])
+  pass(edit rig, 1000)
+  expect rig.subject() == 3000
+  tell(edit rig, [
+    each("stop", "pull cup", "pull cup door 900", "move focus 5", "calibrate", "mount"),
+  ])
+  expect rig.subject() is none
+}
+
+type Brief = Int where 0 <= it < 500
+type Lane = Int where 1 <= it <= 9
+type Upstage = Int where 1000 <= it <= 4000
+type Event = walks(to: Upstage, time: Brief) | crosses(Lane, time: Brief) | passes(Brief)
+
+// The subject may lag behind the actor, but nothing here gives it a reason to be anywhere else.
+test "however the actor moves, brief passers-by never become the subject" (events: List<Event>) {
+  var rig = following_rig()
+  for event in events {
+    match event {
+      :walks(to, time) => tell(edit rig, ["actor {to} {time}"])
+      :crosses(lane, time) =>
+        expect outcome(edit rig, "cross {100 * lane} {time}") is "ok" | "occupied"
+      :passes(time) => for _ in 0..time {
+        before = rig.subject()
+        rig.tick()
+        expect rig.subject() == before or rig.subject() == rig.stage.actor()
+      }
+    }
+  }
+}
