@@ -11,6 +11,7 @@ import serving
 import tasks
 import ./protocol
 import ./rig { Rig }
+import ./senders { Senders }
 
 // A longer datagram is dropped.
 const max_request_size = 1024
@@ -26,7 +27,7 @@ data Options is cli.Cli {
 // Returns true if it was canceled, and false if the socket failed.
 fn serve(socket: net.Socket) -> Bool {
   started = Clock.monotonic()
-  var rig = Rig()
+  var rig = Rig(), senders = Senders<net.Peer>()
   loop {
     var datagram = List<u8>()
     received = tasks.limit_waits(
@@ -41,7 +42,7 @@ fn serve(socket: net.Socket) -> Bool {
     match received {
       :ok(_, sender) => {
         // A reply that can't be sent is like one that's lost, and the controller asks again.
-        if protocol.answer(edit rig, datagram) is some(reply) {
+        if protocol.answer(edit rig, edit senders, sender, datagram) is some(reply) {
           _ = Udp.reply(socket, sender, reply)
         }
       }

@@ -1,5 +1,7 @@
 // These tests run the real main on a simulated network and clock.
+import tasks
 import server/scenarios { checkpoint, send_sigterm, udp_connect_to, wait, write_bytes }
+import ./helpers { field }
 
 with scenarios
 
@@ -31,6 +33,7 @@ test "replies, other protocols and oversized datagrams get no reply" {
   with_server(() => {
     expect send("a", "error bad_command no") == ""
     expect send("a", "ok time=5") == ""
+    expect send("a", "7 error stale no") == ""
     expect send("a", " \n") == ""
     expect send("a", [0, 1, 0, 0, 0x21, 0x12, 0xa4, 0x42]) == ""
     expect send("a", "status".pad_end(1025)) == ""
@@ -43,5 +46,25 @@ test "the server stops promptly when it's told to" {
     since = checkpoint()
     send_sigterm()
     expect since.exit_codes() == [0] and checkpoint().at - since.at < 1000
+  })
+}
+
+test "a repeated command gets its first reply, and a late one isn't carried out" {
+  with_server(() => {
+    expect send("a", "1 mount").starts_with("1 ok ")
+    first = send("a", "2 calibrate")
+    wait(2s)
+    expect send("a", "2 calibrate") == first
+    expect send("a", "1 mount").starts_with("1 error stale ")
+    reply = send("b", "1 status")
+    expect field(reply, "focus.state") == "ready" and field(reply, "focus.stalls") == "2"
+  })
+}
+
+test "of three controllers that send someone across the same spot at once, one succeeds" {
+  with_server(() => {
+    replies = simulate(only: [], () => tasks.map_index(3, i => send("c{i}", "1 cross 2000 5000")))
+    expect replies.count(text => text.starts_with("1 ok ")) == 1
+    expect replies.count(text => text.starts_with("1 error occupied ")) == 2
   })
 }

@@ -3,19 +3,42 @@ import ./command
 import ./refusal { Refusal }
 import ./reply
 import ./rig { Rig }
+import ./senders { Exchange, Senders }
 
 // Returns the reply, or none for a datagram that shouldn't get one.
-pub fn answer(edit rig: Rig, datagram: [u8]) -> Text? {
-  words = try request_words(datagram)
-  "{answer_command(edit rig, words)}\n"
+pub fn answer<K: Key + Copy + Owned>(
+  edit rig: Rig,
+  edit senders: Senders<K>,
+  sender: K,
+  datagram: [u8],
+) -> Text? {
+  Request { number: numbered, words } = try read_request(datagram)
+  number = numbered else return "{answer_command(edit rig, words)}\n"
+
+  request = words.join(" ")
+  text = match senders.judge(sender, number, request, rig.time) {
+    :stale => reply.error(:stale)
+    :repeat(earlier) => earlier
+    :fresh => {
+      first = answer_command(edit rig, words)
+      senders.remember(sender, Exchange { number, request, reply: first, time: rig.time })
+      first
+    }
+  }
+
+  "{number} {text}\n"
 }
+
+type Request { number: Int?, words: List<Str> }
 
 // Returns none for another protocol's datagram, and for a reply, since two servers that answered
 // each other's errors would never stop.
-fn request_words(datagram: [u8]) -> List<Str>? {
+fn read_request(datagram: [u8]) -> Request? {
   if not datagram.all(byte => byte is ' '..='~' or byte.is_space()) { return none }
-  words = (try datagram.utf8()).words().list()
-  if words[..] is [] | ["ok" | "error", ..] { none } else { words }
+  var words = (try datagram.utf8()).words().list()
+  number = (try words.first()).parse_digits(10)
+  if number is not none { _ = words.remove(0) }
+  if words[..] is ["ok" | "error", ..] { none } else { Request { number, words } }
 }
 
 // Carries out a command, and returns its reply.

@@ -1,6 +1,7 @@
 // Why a command wasn't carried out. A reply gives the case's name, and then its message.
 pub table Refusal  | message: Str {
   bad_command      | "that isn't a command, or it has the wrong number of words"
+  stale            | "that number has been used or overtaken"
   bad_motor        | "the motors are focus, iris and zoom"
   bad_lens         | "a lens setting is unknown, out of range or impossible"
   bad_position     | "a position is a whole number of steps"
