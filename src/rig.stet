@@ -90,6 +90,7 @@ pub fn Rig.move(edit self, ring: Ring, position: Int, duration: Millis?) fails R
   }
 
   claim if succeeds { is_heading_for(@motor(ring), position, duration) }
+  claim if succeeds and ring is :focus { @plan is :nothing }
 
   known = @reckoning(ring)
   if not (0 <= position <= known.travel) { fail :past_stop }
@@ -102,6 +103,7 @@ pub fn Rig.move(edit self, ring: Ring, position: Int, duration: Millis?) fails R
 pub fn Rig.pull(edit self, to: Target, duration: Millis?) fails Refusal {
   claim if fails { identical(self, old self) }
   claim if (old self).motor(:focus).state is not :calibrated(_, _) { fails }
+  claim if succeeds { @plan is :nothing }
   claim if succeeds and to is :mark(name) {
     @scale.marks.get(name) is some(point)
       and is_heading_for(@motor(:focus), point.position, duration)
@@ -192,6 +194,13 @@ pub fn Rig.tick(edit self) {
     }
   }
 
+  // Left alone, a move keeps its goal and counts down to it.
+  claim every ring: Ring {
+    if (old self).motor(ring).state is :calibrated(_, was) and old @plan is :nothing {
+      @plan is :nothing and is_heading_for(@motor(ring), was.goal, max(was.ramp.time_left - 1, 0))
+    }
+  }
+
   // Every millisecond that ends with the actor soft is counted, and no other.
   claim @soft_log.total_ms == old @soft_log.total_ms + if @is_soft() { 1 } else { 0 }
 
@@ -204,8 +213,8 @@ pub fn Rig.tick(edit self) {
 }
 
 fn Rig.steer_focus(edit self) {
-  claim if old @plan is :then_pull(to, duration) {
-    identical(self, old self) or is_heading_for(@motor(:focus), to, duration)
+  claim if old @plan is :then_pull(to, duration) and not (old self).motor(:focus).is_moving() {
+    @plan is :nothing and is_heading_for(@motor(:focus), to, duration)
   }
 
   match @plan {
