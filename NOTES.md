@@ -16,3 +16,29 @@
 5. An obstruction shorter than the chosen delay never pulls focus off the actor.
 6. No soft moment goes unreported, even if it falls between two replies.
 7. A numbered command that the network repeats or delays isn't carried out twice or out of order.
+
+## Other rules
+- Calibrating again first forgets the old calibration, so that motor touches its stops. The marks
+  are kept. `stop` during a calibration leaves the motor uncalibrated.
+- A position beyond a stop, or a distance nearer than the lens can focus, is refused. But a followed
+  actor who comes too close leaves the ring at its stop, and is flagged soft.
+- A timed move is refused if the motor couldn't make it with all of the slack in its way. The ring
+  turns at an even speed.
+- A new move or pull replaces that motor's last one. Moving, pulling or calibrating focus ends
+  following, and so does changing the lens.
+- A mark is refused while focus is moving, or if it contradicts another mark. Using a name again
+  replaces that mark. A name is up to 12 letters, digits, `-` and `_`, and begins with a letter.
+- Beyond the outermost marks, the scale runs to the lens's close focus and to infinity at the stops.
+- A reading within 10 mm of the one a millisecond before is taken to be the same person. So an actor
+  who walks right through a passer-by can be confused with them.
+- Following starts from where focus is. Anyone farther away is taken at once, and anyone nearer once
+  they've been in view for the delay. On an empty stage, focus holds.
+- An actor who came nearer while hidden is picked up at once if they're still approaching. Otherwise
+  they look like a second passer-by, and have to be in view for the delay.
+- Two people can't cross within 100 mm of each other at once, and at most 1,000 can be crossing.
+- An actor is sharp or soft even while hidden. An empty stage is never soft.
+- Changing the lens leaves the stage and the take's soft moments alone.
+- All three rings have the same travel, of up to 100,000 steps, and the same slack. A prime's zoom
+  ring turns, but does nothing.
+- A datagram that's blank, too long, not ASCII text, or itself a reply gets no answer.
+- A sender's latest number may be forgotten early if 10,000 other senders have numbered commands since.

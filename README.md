@@ -1,4 +1,122 @@
 # Remote lens focus motors
 
-A UDP server that simulates a lens and its motors, so that a film crew can try a focus controller
-without the lens.
+A UDP server that simulates a lens with focus, iris and zoom motors, so that a film crew can try a
+focus controller without the lens. It finds the end stops, takes up gear slack, maps positions to
+distances from your marks, pulls focus over a set time and follows a rangefinder. Replies say what's
+sharp, and when the actor wasn't.
+
+## Try it
+
+    stet build
+    tmp/main --listen 127.0.0.1:9000
+
+Then, in another bash:
+
+```bash
+exec 3<>/dev/udp/127.0.0.1/9000
+say() { echo "$*" >&3; head -n 1 <&3; }
+
+say calibrate; sleep 2
+say move focus 1500; sleep 1; say mark cup
+say move focus 3000; sleep 1; say mark door
+say move focus 4500; sleep 1; say mark gate
+say pull cup gate 2000; sleep 3
+
+say actor 2450; say follow 500; say take
+say actor 1500 2000; sleep 3   # The actor walks toward the camera.
+say cross 800 400; sleep 1     # Someone hides them for 400 ms.
+say moments
+```
+
+The last reply shows that the actor was never soft (its time will differ):
+
+    ok time=12034 focus=1518 near=1475 far=1563 eta=0 actor=1500 soft=no soft_moments=0 soft_ms=0 moments=none
+
+Anyone who can reach the port can command the rig, and replies are larger than requests, so listen
+only on this machine or on the crew's own network. Nothing is saved.
+
+## Commands
+
+A datagram holds one command in ASCII, of up to 1,024 bytes, and gets one line back. Distances are
+whole millimeters, or `inf`, which is 1 km. Times are milliseconds, up to a day. Positions are motor
+steps from the low end stop. A motor takes up to 10 steps a millisecond.
+
+| Command | What it does |
+|-|-|
+| `mount [SETTING…]` | Changes the lens, which cancels every calibration and erases the marks. The defaults, and the lens at the start, are `focal=50-100 aperture=2-22 close=500 travel=6000 slack=40`. For a prime, write `focal=35`. |
+| `calibrate [MOTOR]` | Finds the end stops and the slack of `focus`, `iris` or `zoom`, or all three. Then it puts the ring back. |
+| `move MOTOR POSITION [TIME]` | Turns a ring. With no time, it goes as fast as it can. |
+| `mark NAME [DISTANCE]` | Names where focus is now. With no distance, it reads the lens's true one. A lens has up to 40 marks. |
+| `unmark NAME` | Erases a mark. |
+| `marks` | Adds `marks=NAME:POSITION:DISTANCE,…` to the reply. |
+| `pull TO [TIME]` | Pulls focus to a mark or a distance. A distance is interpolated between the marks, so more marks make it more exact. |
+| `pull FROM TO TIME` | Hurries to FROM, and then takes TIME to reach TO. |
+| `follow DELAY` | Follows the rangefinder, and ignores anyone who's in front for less than DELAY. |
+| `stop` | Halts every motor, and ends following. |
+| `actor DISTANCE [TIME]` | Places the actor, or has them walk there. `actor none` takes them off. |
+| `cross DISTANCE TIME` | Has someone cross the shot at that distance, for that long. |
+| `take` | Starts a new take, which clears the soft moments. |
+| `moments` | Adds `moments=FIRST-LAST,…`, the times of the take's latest 40 soft moments. |
+| `status` | Adds the state of the rangefinder, the lens and the motors. |
+
+A command may begin with a number, as in `17 pull door 500`, and then its reply does too. Count
+upward, and if no reply comes, send the same datagram again. A repeat of your latest command gets
+the first reply and isn't carried out again, and an older one gets `error stale`. The server
+remembers that for 10 seconds, for each address and port.
+
+## Replies
+
+A refusal is `error CODE MESSAGE`, and changes nothing. src/refusal.stet lists the codes. Any other
+reply is `ok` and these fields. It comes at once, without waiting for a motor.
+
+| Field | Meaning |
+|-|-|
+| `time` | The time since the server started. |
+| `focus`, `near`, `far` | Where the lens is really focused, and the nearest and farthest sharp distances, for a blur of 0.025 mm. |
+| `eta` | The time that's left of the focus motor's move or pull. |
+| `actor`, `soft` | Where the actor is, and whether that's outside `near` to `far`. |
+| `soft_moments`, `soft_ms` | How many times the actor has gone soft in this take, and for how long in all. |
+
+`status` adds these:
+
+| Field | Meaning |
+|-|-|
+| `range`, `subject` | What the rangefinder reads, and the distance that's being followed. Either may be `none`. |
+| `estimate` | Where the marks suggest that focus is, or `none` before calibration. |
+| `focal`, `aperture` | The focal length and the f-number. |
+| `MOTOR.state` | `uncalibrated`, `calibrating`, `moving` or `ready`. |
+| `MOTOR.position`, `MOTOR.stalls` | Where the ring really is, and how often it has been driven against a stop. A calibration does that twice. |
+| `MOTOR.travel`, `MOTOR.slack` | What calibration measured, once it has. |
+
+## What's proved
+
+These hold of the simulated gear in src/gear.stet, for any travel and slack:
+
+- A calibration that finishes has measured the travel and the slack exactly.
+- A calibrated motor never drives against an end stop.
+- Changing the lens leaves every motor uncalibrated, with no marks. An uncalibrated motor refuses
+  to move, pull or follow.
+- A mark records where the ring really is. A pull to that mark that's left alone ends with the ring
+  exactly there, from either direction, when its time is up and not before.
+- An interpolated distance stays between the marks around it, and marks never contradict each other.
+- Once the actor is being followed, the distance to focus on doesn't change while people hide them,
+  if each is there for less than the delay. That's for people who keep their distance from the
+  camera, and are over 10 mm from the actor and from each other. An actor in plain view, at up to
+  10 m/s, is followed at once. Feeding in the stage's readings, and turning the ring to that
+  distance, are only tested.
+- Every millisecond that ends with the actor soft is added to `soft_ms`, and no other is. The depth
+  of field includes the distance in focus. Its exact limits are only tested.
+
+Also only tested: that calibration finishes, the interpolation's exact values, the hand-over between
+the two legs of `pull FROM TO TIME`, picking up an actor who moved while hidden, the list of soft
+moments, numbered commands, and reading commands and wording replies. The lens's curves use floats,
+and their range is checked at run time. test/shoot.py runs the built server in real time.
+
+## The code
+
+| In src/ | |
+|-|-|
+| main, protocol, senders, command, reply, refusal | The socket, the clock and the protocol. |
+| rig | The whole simulation, a millisecond at a time. |
+| motor, scale, follower, soft_log | The controller, which works from motor loads, marks and readings, and its log. |
+| lens, gear, stage, optics, ramp | The simulated world. |
