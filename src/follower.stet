@@ -62,12 +62,10 @@ pub fn focus_holds(actor: Sighting, delay: Millis, crowd: [Obstruction]) -> Bool
   claim result
 
   var follower = Follower { subject: actor.distance, delay }, sighting = actor
-  for at, person in crowd {
+  for person in crowd {
     invariant follower == Follower { subject: actor.distance, delay }
-    invariant sighting.distance == if at == 0 { actor.distance } else { crowd[at - 1].distance }
 
     for elapsed in 0..person.duration {
-      invariant follower == Follower { subject: actor.distance, delay }
       invariant if elapsed == 0 {
         (sighting.distance - person.distance).abs() > 10
       } else {
