@@ -98,14 +98,14 @@ These hold of the simulated gear in src/gear.stet, for any travel and slack:
   to move, pull or follow.
 - A mark records where the ring really is. A pull to that mark that's left alone ends with the ring
   exactly there, from either direction, when its time is up and not before.
-- An interpolated distance stays between the marks around it, and marks never contradict each other.
+- The position for a distance is between the marks around it, and marks never contradict each other.
 - Once the actor is being followed, the distance to focus on doesn't change while people hide them,
   if each is there for less than the delay. That's for people who keep their distance from the
   camera, and are over 10 mm from the actor and from each other. An actor in plain view, at up to
   10 m/s, is followed at once. Feeding in the stage's readings, and turning the ring to that
   distance, are only tested.
-- Every millisecond that ends with the actor soft is added to `soft_ms`, and no other is. The depth
-  of field includes the distance in focus. Its exact limits are only tested.
+- Every millisecond that ends with the actor judged soft is added to `soft_ms`, and no other is. The
+  depth of field includes the distance in focus. Its exact limits, and that judgment, are only tested.
 
 Also only tested: that calibration finishes, the interpolation's exact values, the hand-over between
 the two legs of `pull FROM TO TIME`, picking up an actor who moved while hidden, the list of soft
