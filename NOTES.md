@@ -33,8 +33,9 @@
   who walks right through a passer-by can be confused with them.
 - Following starts from where focus is. Anyone farther away is taken at once, and anyone nearer once
   they've been in view for the delay. On an empty stage, focus holds.
-- An actor who came nearer while hidden is picked up at once if they're still approaching. Otherwise
-  they look like a second passer-by, and have to be in view for the delay.
+- An actor who came nearer while hidden is picked up as soon as they're seen to move, even if they
+  walked out in front of the passer-by. One who stands still looks like a second passer-by, and has
+  to be in view for the delay. So does one who appears nearer than 10 m/s could have brought them.
 - Two people can't cross within 100 mm of each other at once, and at most 1,000 can be crossing.
 - An actor is sharp or soft even while hidden. An empty stage is never soft.
 - Changing the lens leaves the stage and the take's soft moments alone.

@@ -11,7 +11,7 @@ pub data Sighting {
   distance: Distance,
   seen_for: Int = 1,
   was_uncovered: Bool = false,  // They appeared when someone nearer got out of the way.
-  is_approaching: Bool = false,
+  has_moved: Bool = false,      // The latest reading differs from the one before.
 }
 
 pub fn next_sighting(previous: Sighting?, reading: Distance) -> Sighting {
@@ -20,21 +20,29 @@ pub fn next_sighting(previous: Sighting?, reading: Distance) -> Sighting {
     return Sighting { distance: reading, was_uncovered: reading > last.distance }
   }
 
-  var same = Sighting { ..last, distance: reading, is_approaching: reading < last.distance }
+  var same = Sighting { ..last, distance: reading, has_moved: reading != last.distance }
   same.seen_for += 1
   same
 }
 
-// `subject` is the distance to focus on.
-pub data Follower { subject: Distance, delay: Millis }
+pub data Follower {
+  subject: Distance,  // the distance to focus on
+  reach: Distance,    // the nearest that the subject could have got to, since they were last seen
+  delay: Millis,
+}
+
+pub fn Follower.new(subject: Distance, delay: Millis) -> Follower {
+  Follower { subject, reach: subject, delay }
+}
 
 pub fn Follower.see(edit self, sighting: Sighting) {
-  // An actor in plain view is followed at once, and so is anyone who has stayed for the delay.
+  // Anyone who's no nearer is followed at once, and so is anyone who has stayed for the delay.
   claim if sighting.distance >= old @subject - 10 or sighting.seen_for >= @delay {
     @subject == sighting.distance
   }
 
-  if @is_subject(sighting) { @subject = sighting.distance }
+  @reach = max(@reach - max_stride, 1)
+  if @is_subject(sighting) { self = Follower(sighting.distance, @delay) }
 }
 
 fn Follower.is_subject(self, sighting: Sighting) -> Bool {
@@ -42,8 +50,9 @@ fn Follower.is_subject(self, sighting: Sighting) -> Bool {
   if sighting.distance >= @subject - max_stride { return true }
 
   // An actor who walked toward the camera while hidden reappears nearer, just as a second passer-by
-  // would. But people who cross keep their distance, so this one needn't wait out the delay.
-  if sighting.was_uncovered and sighting.is_approaching { return true }
+  // would. But people who cross keep their distance, so one who moves needn't wait out the delay.
+  // That is, unless they stepped in front where the actor couldn't be, and are crossing at a slant.
+  if sighting.has_moved and (sighting.was_uncovered or sighting.distance >= @reach) { return true }
 
   sighting.seen_for >= @delay
 }
@@ -61,9 +70,9 @@ pub fn focus_holds(actor: Sighting, delay: Millis, crowd: [Obstruction]) -> Bool
   proved require every i in 1..crowd.size { (crowd[i].distance - crowd[i - 1].distance).abs() > 10 }
   claim result
 
-  var follower = Follower { subject: actor.distance, delay }, sighting = actor
+  var follower = Follower(actor.distance, delay), sighting = actor
   for person in crowd {
-    invariant follower == Follower { subject: actor.distance, delay }
+    invariant follower.subject == actor.distance and follower.delay == delay
 
     for elapsed in 0..person.duration {
       invariant if elapsed == 0 {

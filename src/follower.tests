@@ -1,6 +1,6 @@
 // Returns the subject after each reading, for a follower that starts on an actor at 3 m.
 fn subjects(delay: Millis, readings: [Distance]) -> List<Int> {
-  var follower = Follower { subject: 3000, delay }, sighting = Sighting { distance: 3000 }
+  var follower = Follower(3000, delay), sighting = Sighting { distance: 3000 }
   var result = List<Int>()
   for reading in readings {
     sighting = next_sighting(sighting, reading)
@@ -35,4 +35,13 @@ test "an actor who is still coming nearer is picked up as soon as they're uncove
 
 test "an actor who came nearer and stopped while hidden has to wait, like a second passer-by" {
   expect subjects(3, [1000, 1000, 2500, 2500, 2500]) == [3000, 3000, 3000, 3000, 2500]
+}
+
+test "an actor who is walking away again is picked up as soon as they're uncovered" {
+  expect subjects(9, [1000, 1000, 2500, 2501]) == [3000, 3000, 3000, 2501]
+}
+
+test "someone who moves is taken for the actor only where the actor could have got to" {
+  expect subjects(9, [2971, 2971, 2970]) == [3000, 3000, 2970]
+  expect subjects(9, [2970, 2970, 2969]) == [3000, 3000, 3000]
 }

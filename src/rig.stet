@@ -134,8 +134,13 @@ pub fn Rig.pull_between(edit self, from: Target, to: Target, duration: Millis) f
 pub fn Rig.follow(edit self, delay: Millis) fails Refusal {
   claim fails == ((old self).motor(:focus).state is not :calibrated(_, _))
 
-  subject = @subject() else @estimated_focus() else fail :uncalibrated
-  @plan = :follow(Follower { subject, delay })
+  @plan = :follow(
+    if @plan is :follow(follower) {
+      Follower { ..follower, delay }
+    } else {
+      Follower(@estimated_focus() else fail :uncalibrated, delay)
+    }
+  )
 }
 
 // The distance that focus is following, if it is.

@@ -242,6 +242,21 @@ test "an actor who walks on behind a passer-by is sharp again just after" {
   expect status(edit rig, "soft soft_moments") == "no 1"
 }
 
+test "an actor who walks out in front of a passer-by is followed at once" {
+  var rig = following_rig()
+  tell(edit rig, ["actor 1500 1500"])
+  pass(edit rig, 300)
+  tell(edit rig, ["cross 2600 450"])
+  pass(edit rig, 99)
+  tell(edit rig, [each("status", "follow 600")])
+  pass(edit rig, 1)
+  expect status(edit rig, "actor range subject") == "2600 2600 2700"
+  for _ in 0..500 {
+    rig.tick()
+    expect rig.subject() == rig.stage.actor()
+  }
+}
+
 test "an actor who comes too close goes soft, and the motor rests at its stop" {
   var rig = following_rig()
   tell(edit rig, ["actor 200 3000"])
