@@ -37,7 +37,12 @@ pub fn Follower.new(subject: Distance, delay: Millis) -> Follower {
 
 pub fn Follower.see(edit self, sighting: Sighting) {
   // Anyone who's no nearer is followed at once, and so is anyone who has stayed for the delay.
-  claim if sighting.distance >= old @subject - 10 or sighting.seen_for >= @delay {
+  claim if sighting.distance >= old @subject or sighting.seen_for >= @delay {
+    @subject == sighting.distance
+  }
+
+  // A subject in plain view is followed toward the camera too, at up to 10 m/s.
+  claim if sighting.has_moved and old @reach <= old @subject <= sighting.distance + 10 {
     @subject == sighting.distance
   }
 
@@ -46,8 +51,9 @@ pub fn Follower.see(edit self, sighting: Sighting) {
 }
 
 fn Follower.is_subject(self, sighting: Sighting) -> Bool {
-  // Only something nearer can be in the way.
-  if sighting.distance >= @subject - max_stride { return true }
+  // Only something nearer can be in the way. Any leeway here would let a crowd draw focus toward
+  // the camera, a little for each person.
+  if sighting.distance >= @subject { return true }
 
   // An actor who walked toward the camera while hidden reappears nearer, just as a second passer-by
   // would. But people who cross keep their distance, so one who moves needn't wait out the delay.

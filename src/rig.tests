@@ -217,6 +217,21 @@ test "an obstruction 1 ms short of the delay doesn't move the ring, and one that
   expect rig.subject() == 3000 and rig.motor(:focus).gear.position == position
 }
 
+// The first of them can't be told from the actor taking a step.
+test "a crowd can't draw focus toward the camera 10 mm at a time" {
+  var rig = following_rig()
+  for i in 1..=100 {
+    tell(edit rig, ["cross {3000 - 10 * i} 2"])
+    pass(edit rig, 1)
+    tell(edit rig, ["cross 600 2"])
+    pass(edit rig, 2)
+    expect rig.subject() == 2990
+  }
+
+  pass(edit rig, 1)
+  expect status(edit rig, "subject soft_ms") == "3000 0"
+}
+
 test "starting to follow, or changing the delay, while someone crosses doesn't focus on them" {
   var rig = following_rig()
   tell(edit rig, [each("stop", "status"), "cross 1000 700"])
