@@ -62,36 +62,3 @@ fn Follower.is_subject(self, sighting: Sighting) -> Bool {
 
   sighting.seen_for >= @delay
 }
-
-// A stretch of time in which one passer-by is the nearest person.
-pub data Obstruction { distance: Distance, duration: Millis }
-
-// The rule about obstructions, which is here to be proved and is never called. However many people
-// hide the actor one after another, focus stays put if each is there for less than the delay.
-pub fn focus_holds(actor: Sighting, delay: Millis, crowd: [Obstruction]) -> Bool {
-  proved require every person in crowd {
-    0 < person.duration < delay and person.distance < actor.distance - 10
-  }
-
-  proved require every i in 1..crowd.size { (crowd[i].distance - crowd[i - 1].distance).abs() > 10 }
-  claim result
-
-  var follower = Follower(actor.distance, delay), sighting = actor
-  for person in crowd {
-    invariant follower.subject == actor.distance and follower.delay == delay
-
-    for elapsed in 0..person.duration {
-      invariant if elapsed == 0 {
-        (sighting.distance - person.distance).abs() > 10
-      } else {
-        sighting.distance == person.distance and sighting.seen_for == elapsed
-      }
-
-      sighting = next_sighting(sighting, person.distance)
-      follower.see(sighting)
-      if follower.subject != actor.distance { return false }
-    }
-  }
-
-  true
-}

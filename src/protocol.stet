@@ -59,9 +59,9 @@ fn run(edit rig: Rig, asked: command.Command) -> Text fails Refusal {
     :pull(to, duration) => rig.pull(to, duration)
     :pull_between(from, to, duration) => rig.pull_between(from, to, duration)
     :follow(delay) => rig.follow(delay)
-    :place_actor(distance) => rig.stage.place_actor(distance)
-    :walk_actor(to, duration) => rig.stage.walk_actor(to, duration)
-    :cross(distance, duration) => rig.stage.cross(distance, duration)
+    :place_actor(distance) => rig.place_actor(distance)
+    :walk_actor(to, duration) => rig.walk_actor(to, duration)
+    :cross(distance, duration) => rig.cross(distance, duration)
     :moments => return reply.moments(rig)
     :new_take => rig.start_take()
   }

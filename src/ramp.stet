@@ -8,6 +8,8 @@ pub type Ramp { pub readonly duration: Millis, pub readonly time_left: Millis }
 
 pub fn Ramp.new(duration: Millis) -> Ramp { Ramp { duration, time_left: duration } }
 
+pub spec fn Ramp.elapsed(self) -> Int { @duration - @time_left }
+
 // Lets one millisecond pass.
 pub fn Ramp.tick(edit self) {
   if @time_left > 0 { @time_left -= 1 }

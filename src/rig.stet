@@ -3,7 +3,7 @@ import ./follower { Follower, Sighting, next_sighting }
 import ./gear { Gear }
 import ./lens { Lens, Ring, Steps }
 import ./motor { Motor, Reckoning }
-import ./optics { Distance, Setting }
+import ./optics { Distance, Setting, infinity }
 import ./ramp { Millis }
 import ./refusal { Refusal }
 import ./scale { Point, Scale, Target }
@@ -22,9 +22,14 @@ pub type Rig {
   pub readonly scale: Scale,
   motors: [Motor; 3],  // in the order of Ring
   plan: Plan = :nothing,
-  pub stage: Stage = Stage(),
+  pub readonly stage: Stage = Stage(),
   sighting: Sighting? = none,  // who the rangefinder sees, whether or not focus is following it
   pub readonly soft_log: SoftLog = SoftLog(),
+
+  // Where the actor was when the rangefinder last read them. It's for the claims, and the
+  // controller mustn't look. A ProofOnly would see to that, but then tests couldn't compare two
+  // rigs.
+  last_seen: Distance? = none,
 }
   // Every motor is geared to the lens that's mounted now.
   claim every each in @motors {
@@ -41,6 +46,20 @@ pub type Rig {
   }
 
   claim if @plan is :follow(_) { @motors[Int(Ring.focus)].state is :calibrated(_, _) }
+
+  // A passer-by seems to have been in view for longer than they have only if the readings ran on
+  // to them from the actor.
+  claim if @sighting is some(seen) {
+    @last_seen == seen.distance or any passer in @stage.passers {
+      passer.distance == seen.distance
+        and (seen.seen_for <= passer.crossing.elapsed() or is_beside(@last_seen, seen.distance))
+    }
+  }
+
+// Whether two places are within the 10 mm that the actor could cover between two readings.
+spec fn is_beside(a: Distance?, b: Distance?) -> Bool {
+  a is some(first) and b is some(second) and (first - second).abs() <= 10
+}
 
 pub fn Rig.new() -> Rig { fresh(Lens {}) }
 
@@ -73,6 +92,7 @@ pub fn Rig.mount(edit self, mounted: Lens) {
     stage: @stage,
     sighting: @sighting,
     soft_log: @soft_log,
+    last_seen: @last_seen,
   }
 }
 
@@ -191,6 +211,16 @@ pub fn Rig.stop(edit self) {
   for edit each in @motors { each.stop() }
 }
 
+pub fn Rig.place_actor(edit self, distance: Distance?) { @stage.place_actor(distance) }
+
+pub fn Rig.walk_actor(edit self, to: Distance, duration: Millis) fails Refusal {
+  @stage.walk_actor(to, duration)
+}
+
+pub fn Rig.cross(edit self, distance: Distance, duration: Millis) fails Refusal {
+  @stage.cross(distance, duration)
+}
+
 // Lets one millisecond pass.
 pub fn Rig.tick(edit self) {
   claim every ring: Ring {
@@ -206,15 +236,45 @@ pub fn Rig.tick(edit self) {
     }
   }
 
+  // However the actor moves, a brief obstruction never draws focus away from them. The subject
+  // stays put, or moves back toward the actor, or goes to where the actor was last seen.
+  claim if old @plan is :follow(was) and is_only_briefly_blocked(@stage, was.delay) {
+    @subject() is some(now)
+      and (now == was.subject
+        or was.subject < now <= (@stage.actor() else infinity)
+        or is_beside(@last_seen, now))
+  }
+
+  // While an actor who is being followed stands still, the subject doesn't change at all, unless
+  // someone crosses within 10 mm of them.
+  claim if old @plan is :follow(was)
+      and is_only_briefly_blocked(@stage, was.delay)
+      and @stage.actor() == was.subject
+      and old @last_seen == was.subject
+      and (@stage.range() == was.subject or not is_beside(@stage.range(), was.subject)) {
+    @subject() == was.subject and @last_seen == was.subject
+  }
+
+  claim @last_seen == if @stage.range() == @stage.actor() { @stage.actor() } else { old @last_seen }
+
   // Every millisecond that ends with the actor soft is counted, and no other.
   claim @soft_log.total_ms == old @soft_log.total_ms + if @is_soft() { 1 } else { 0 }
 
   @time += 1
   @stage.tick()
-  @sighting = @stage.range().map(reading => next_sighting(@sighting, reading))
+  reading = @stage.range()
+  if reading == @stage.actor() { @last_seen = reading }
+  @sighting = reading.map(distance => next_sighting(@sighting, distance))
   @steer_focus()
   for edit each in @motors { each.tick() }
   if @is_soft() { @soft_log.record(@time) }
+}
+
+// Whether any passer-by whom the rangefinder is reading has been there for less than the delay.
+spec fn is_only_briefly_blocked(stage: Stage, delay: Millis) -> Bool {
+  every passer in stage.passers {
+    if stage.range() == passer.distance { passer.crossing.elapsed() < delay }
+  }
 }
 
 fn Rig.steer_focus(edit self) {

@@ -11,9 +11,13 @@ const body_depth = 100
 type Walk { from: Distance, to: Distance, ramp: Ramp }
 
 // Someone who walks across the shot, and so keeps their distance from the camera.
-type Passer { distance: Distance, time_left: Millis }
+pub data Passer { distance: Distance, crossing: Ramp }
 
-pub type Stage { walk: Walk? = none, passers: List<Passer> = [] }
+pub type Stage { walk: Walk? = none, pub readonly passers: List<Passer> = [] }
+  // Two passers-by are never close enough to be taken for one person who moves.
+  claim every a in @passers {
+    every b in @passers { a == b or (a.distance - b.distance).abs() >= body_depth }
+  }
 
 pub fn Stage.new() -> Stage { Stage {} }
 
@@ -26,6 +30,10 @@ pub fn Stage.actor(self) -> Distance? {
 
 // What the rangefinder reads, which is whoever is nearest. It reads nothing on an empty stage.
 pub fn Stage.range(self) -> Distance? {
+  claim if @actor() is some(actor) { result is some(reading) and reading <= actor }
+  claim every passer in @passers { result is some(reading) and reading <= passer.distance }
+  claim result == @actor() or any passer in @passers { result == passer.distance }
+
   var nearest = @actor()
   for passer in @passers { nearest = min(nearest else passer.distance, passer.distance) }
   nearest
@@ -41,14 +49,24 @@ pub fn Stage.walk_actor(edit self, to: Distance, duration: Millis) fails Refusal
 }
 
 pub fn Stage.cross(edit self, distance: Distance, duration: Millis) fails Refusal {
+  claim if succeeds {
+    @passers == old @passers + [Passer { distance, crossing: Ramp(duration) }]
+  }
+
   if @passers.size >= max_passers { fail :too_many_people }
   if @passers.any(passer => (passer.distance - distance).abs() < body_depth) { fail :occupied }
-  @passers.push(Passer { distance, time_left: duration })
+  @passers.push(Passer { distance, crossing: Ramp(duration) })
 }
 
 // Lets one millisecond pass. Someone who crosses for n ms is there after each of the next n ticks.
 pub fn Stage.tick(edit self) {
+  claim every now in @passers {
+    any was in old @passers {
+      now.distance == was.distance and now.crossing.elapsed() == was.crossing.elapsed() + 1
+    }
+  }
+
   if edit @walk is some(walk) { walk.ramp.tick() }
-  @passers.retain(passer => passer.time_left > 0)
-  for edit passer in @passers { passer.time_left -= 1 }
+  @passers.retain(passer => passer.crossing.time_left > 0)
+  for edit passer in @passers { passer.crossing.tick() }
 }
