@@ -29,7 +29,7 @@ pub data Follower {
   subject: Distance,  // the distance to focus on
   reach: Distance,    // the nearest that the subject could have got to, since they were last seen
   delay: Millis,
-}
+} where reach <= subject
 
 pub fn Follower.new(subject: Distance, delay: Millis) -> Follower {
   Follower { subject, reach: subject, delay }
@@ -42,7 +42,7 @@ pub fn Follower.see(edit self, sighting: Sighting) {
   }
 
   // A subject in plain view is followed toward the camera too, at up to 10 m/s.
-  claim if sighting.has_moved and old @reach <= old @subject <= sighting.distance + 10 {
+  claim if sighting.has_moved and sighting.distance >= old @subject - 10 {
     @subject == sighting.distance
   }
 

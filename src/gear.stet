@@ -49,3 +49,19 @@ pub fn Gear.step(edit self, direction: Direction) -> Load {
     }
   }
 }
+
+// How many steps it takes to put the ring on `goal`, counting the slack in its way.
+pub spec fn Gear.steps_to(self, goal: Int) -> Int {
+  if goal > @position { return goal - @position + @slack - @play }
+  if goal < @position { @position - goal + @play } else { 0 }
+}
+
+// Whether the ring hasn't turned away from `goal` since `before`, or gone past it.
+pub spec fn Gear.has_kept_course(self, goal: Int, before: Gear) -> Bool {
+  min(before.position, goal) <= @position <= max(before.position, goal)
+}
+
+// Whether it has also made some headway, if there was any to make.
+pub spec fn Gear.has_closed_on(self, goal: Int, before: Gear) -> Bool {
+  @has_kept_course(goal, before) and @steps_to(goal) <= max(before.steps_to(goal) - 1, 0)
+}

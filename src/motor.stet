@@ -55,6 +55,13 @@ spec fn is_true_of(state: State, gear: Gear) -> Bool {
   }
 }
 
+// Whether this move is just starting, and has only the time that it needs at full speed.
+pub spec fn Move.is_hurried(self, gear: Gear) -> Bool {
+  @length == (@goal - gear.position).abs()
+    and @ramp.time_left == @ramp.duration
+    and @ramp.duration == gear.steps_to(@goal).ceil_div(10)
+}
+
 pub fn Motor.new(gear: Gear) -> Motor { Motor { gear } }
 
 // Returns none unless the motor is calibrated.
@@ -82,6 +89,8 @@ pub fn Motor.move_to(edit self, goal: Steps, duration: Millis = 0) {
     @state is :calibrated(_, move) and move.ramp.time_left == duration
   }
 
+  claim if duration == 0 { @state is :calibrated(_, move) and move.is_hurried(@gear) }
+
   :calibrated(known, _) = @state else never
   @state = :calibrated(known, known.plan(goal, duration))
 }
@@ -100,6 +109,13 @@ pub fn Motor.tick(edit self) {
     @state is :calibrated(_, now)
       and now.goal == was.goal
       and now.ramp.time_left == max(was.ramp.time_left - 1, 0)
+  }
+
+  claim if old @state is :calibrated(_, was) { @gear.has_kept_course(was.goal, old @gear) }
+
+  // A hurried move makes headway at once, so one that's renewed each millisecond gets there too.
+  claim if old @state is :calibrated(_, was) and was.is_hurried(old @gear) {
+    @gear.has_closed_on(was.goal, old @gear)
   }
 
   match @state {

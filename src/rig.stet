@@ -255,7 +255,28 @@ pub fn Rig.tick(edit self) {
     @subject() == was.subject and @last_seen == was.subject
   }
 
+  // The ring gets nearer to the subject's position each millisecond, and stays put once it's there.
+  claim if @subject() is some(subject) {
+    @motor(:focus).gear.has_closed_on(@scale.position_for(subject), (old self).motor(:focus).gear)
+  }
+
+  // An actor in view is followed at once if they're no nearer than the subject, or if they've just
+  // been seen to move and are within the follower's reach.
+  claim if old @plan is :follow(was) and @stage.actor() is some(actor) and @stage.range() == actor {
+    if actor >= was.subject or (has_stepped(old @sighting, actor) and actor >= was.reach - 10) {
+      @subject() == actor
+    }
+  }
+
+  // Once they've been followed, an actor who keeps to 10 m/s never leaves that reach.
+  claim if old @plan is :follow(was) {
+    @plan is :follow(now)
+      and now.delay == was.delay
+      and if @stage.actor() is some(actor) and actor >= was.reach - 10 { actor >= now.reach }
+  }
+
   claim @last_seen == if @stage.range() == @stage.actor() { @stage.actor() } else { old @last_seen }
+  claim @sighting?.distance == @stage.range()
 
   // Every millisecond that ends with the actor soft is counted, and no other.
   claim @soft_log.total_ms == old @soft_log.total_ms + if @is_soft() { 1 } else { 0 }
@@ -268,6 +289,10 @@ pub fn Rig.tick(edit self) {
   @steer_focus()
   for edit each in @motors { each.tick() }
   if @is_soft() { @soft_log.record(@time) }
+}
+
+spec fn has_stepped(last: Sighting?, actor: Distance) -> Bool {
+  last?.distance != actor and is_beside(last?.distance, actor)
 }
 
 // Whether any passer-by whom the rangefinder is reading has been there for less than the delay.
