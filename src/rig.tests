@@ -311,3 +311,45 @@ test "however the actor moves, brief passers-by never become the subject" (event
     }
   }
 }
+
+type Pace = Int where 1 <= it <= 10  // millimeters in a millisecond
+type Stretch = Int where -400 <= it <= 400
+
+// Each is measured from where the actor is, so that they often walk into or out from behind
+// someone.
+data Beat { walks: Stretch, pace: Pace, crosses: Stretch, crosses_for: Brief, lasts: Brief }
+type Scene = List<Beat> where it.size <= 12
+
+test "when their paths meet, passers-by don't take focus, and a walking actor does" (scene: Scene) {
+  var rig = marked_rig(), actor = 6000, last_seen = 6000, was_in_view = true
+  tell(edit rig, ["actor {actor}", "follow 500"])
+  pass(edit rig, 600)
+  for beat in scene {
+    tell(edit rig, ["actor {actor + beat.walks} {beat.walks.abs().ceil_div(beat.pace)}"])
+    crossing = "cross {actor + beat.crosses} {beat.crosses_for}"
+    expect outcome(edit rig, crossing) is "ok" | "occupied"
+    for _ in 0..beat.lasts {
+      before = rig.subject() else panic("it's following")
+      ring = rig.motor(:focus).gear.position
+      rig.tick()
+      subject = rig.subject() else panic("it's following")
+      actor = rig.stage.actor() else panic("they're on stage")
+      is_in_view = rig.stage.range() == actor
+      if was_in_view and is_in_view and actor != last_seen { expect subject == actor }
+      if is_in_view { last_seen = actor }
+      was_in_view = is_in_view
+
+      expect (subject - actor).abs() <= (before - actor).abs() or (subject - last_seen).abs() <= 10
+      if ring == rig.scale.position_for(subject) { expect rig.motor(:focus).gear.position == ring }
+    }
+  }
+}
+
+test "when the actor walks behind a passer-by, focus waits where the two met" {
+  var rig = following_rig()
+  tell(edit rig, ["actor 4000 1000", "cross 3200 499"])
+  pass(edit rig, 499)
+  expect status(edit rig, "actor range subject") == "3499 3200 3200"
+  pass(edit rig, 1)
+  expect rig.subject() == 3500
+}
