@@ -104,10 +104,10 @@ pub fn Rig.calibrate(edit self, ring: Ring) {
 // Turns a ring to a position. With no duration, it goes as fast as it can.
 pub fn Rig.move(edit self, ring: Ring, position: Int, duration: Millis?) fails Refusal {
   claim if fails { identical(self, old self) }
-  claim if (old self).motor(ring).state is not :calibrated(_, _) { fails }
-  claim if (old self).motor(ring).state is :calibrated(_, _) and duration is none {
-    succeeds == (0 <= position <= @lens.travel)
-  }
+  claim succeeds
+    == ((old self).is_calibrated(ring)
+      and 0 <= position <= @lens.travel
+      and is_long_enough(duration, @lens, (old self).motor(ring).gear.position, position))
 
   claim if succeeds { is_heading_for(@motor(ring), position, duration) }
   claim if succeeds and ring is :focus { @plan is :nothing }
@@ -122,11 +122,13 @@ pub fn Rig.move(edit self, ring: Ring, position: Int, duration: Millis?) fails R
 // Pulls focus from wherever it is now.
 pub fn Rig.pull(edit self, to: Target, duration: Millis?) fails Refusal {
   claim if fails { identical(self, old self) }
-  claim if (old self).motor(:focus).state is not :calibrated(_, _) { fails }
-  claim if succeeds { @plan is :nothing }
-  claim if succeeds and to is :mark(name) {
-    @scale.marks.get(name) is some(point)
-      and is_heading_for(@motor(:focus), point.position, duration)
+  claim succeeds
+    == ((old self).is_calibrated(:focus)
+      and @scale.locate(to) returns end
+      and is_long_enough(duration, @lens, (old self).motor(:focus).gear.position, end))
+
+  claim if succeeds {
+    @plan is :nothing and is_heading_for(@motor(:focus), @scale.locate(to), duration)
   }
 
   _ = @reckoning(:focus)  // This is the refusal to give first, since it's why marks are missing.
@@ -136,9 +138,15 @@ pub fn Rig.pull(edit self, to: Target, duration: Millis?) fails Refusal {
 // Goes to `from` as fast as it can, and only then starts the timed pull.
 pub fn Rig.pull_between(edit self, from: Target, to: Target, duration: Millis) fails Refusal {
   claim if fails { identical(self, old self) }
-  claim if (old self).motor(:focus).state is not :calibrated(_, _) { fails }
-  claim if succeeds and to is :mark(name) {
-    @scale.marks.get(name) is some(point) and @plan == :then_pull(point.position, duration)
+  claim succeeds
+    == ((old self).is_calibrated(:focus)
+      and @scale.locate(from) returns first
+      and @scale.locate(to) returns last
+      and is_long_enough(duration, @lens, first, last))
+
+  claim if succeeds {
+    is_heading_for(@motor(:focus), @scale.locate(from), none)
+      and @plan == :then_pull(@scale.locate(to), duration)
   }
 
   known = @reckoning(:focus)
@@ -152,7 +160,13 @@ pub fn Rig.pull_between(edit self, from: Target, to: Target, duration: Millis) f
 // Follows the rangefinder until focus gets another order. It starts from where focus is, and not
 // from the next reading, which may be someone who is crossing just now.
 pub fn Rig.follow(edit self, delay: Millis) fails Refusal {
-  claim fails == ((old self).motor(:focus).state is not :calibrated(_, _))
+  claim succeeds == (old self).is_calibrated(:focus)
+  claim if fails { identical(self, old self) }
+  claim if succeeds {
+    @plan is :follow(now)
+      and now.delay == delay
+      and if old @plan is :follow(was) { now.subject == was.subject and now.reach == was.reach }
+  }
 
   @plan = :follow(
     if @plan is :follow(follower) {
@@ -174,10 +188,18 @@ pub fn Rig.focus_eta(self) -> Int {
   move.ramp.time_left + if @plan is :then_pull(_, duration) { duration } else { 0 }
 }
 
+spec fn Rig.is_calibrated(self, ring: Ring) -> Bool { @motor(ring).state is :calibrated(_, _) }
+
+// Whether a ring could turn that far in the time, at 10 steps a millisecond and with all the slack.
+spec fn is_long_enough(duration: Millis?, lens: Lens, from: Int, to: Int) -> Bool {
+  if duration is some(ms) and from != to { 10 * ms >= (to - from).abs() + lens.slack } else { true }
+}
+
+// Whether a motor will get to `position` after just that time, or with none, as soon as it can.
 spec fn is_heading_for(driven: Motor, position: Int, duration: Millis?) -> Bool {
   driven.state is :calibrated(_, move)
     and move.goal == position
-    and (duration is none or duration == move.ramp.time_left)
+    and move.ramp.time_left == (duration else driven.gear.steps_to(position).ceil_div(10))
 }
 
 fn Rig.reckoning(self, ring: Ring) -> Reckoning fails Refusal {
@@ -190,9 +212,18 @@ fn check_time(known: Reckoning, from: Steps, to: Steps, duration: Millis?) fails
 
 // Names the focus ring's position. With no distance from a tape measure, it reads the barrel.
 pub fn Rig.mark(edit self, name: Str, measured: Distance?) fails Refusal {
-  claim if succeeds {
-    @scale.marks.get(name) is some(point) and point.position == @motor(:focus).gear.position
+  spec here = Point {
+    position: (old self).motor(:focus).gear.position,
+    distance: measured else (old self).setting().focus,
   }
+
+  claim succeeds
+    == ((old self).is_calibrated(:focus)
+      and not (old self).motor(:focus).is_moving()
+      and (old @scale).has_room_for(name, here))
+
+  claim if succeeds { @scale.marks.get(name) == here } else { identical(self, old self) }
+  claim @scale.keeps_marks_of(old @scale, name)
 
   known = @reckoning(:focus)
   if @motor(:focus).is_moving() { fail :moving }

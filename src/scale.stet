@@ -34,7 +34,9 @@ pub fn Scale.new(close_focus: Distance, travel: Travel) -> Scale { Scale { close
 // Adds a mark, or replaces the one that has this name.
 pub fn Scale.record(edit self, name: Str, point: Point) fails Refusal {
   proved require point.position <= @travel
+  claim succeeds == (old self).has_room_for(name, point)
   claim if succeeds { @marks.get(name) == point } else { identical(self, old self) }
+  claim @keeps_marks_of(old self, name)
 
   if point.distance < @close_focus { fail :too_close }
   if @marks.size >= max_marks and not @marks.has(name) { fail :too_many_marks }
@@ -45,11 +47,47 @@ pub fn Scale.record(edit self, name: Str, point: Point) fails Refusal {
   @marks[name] = point
 }
 
+// Whether a mark is possible for this lens, within the limit, and in order with the other marks.
+pub spec fn Scale.has_room_for(self, name: Str, point: Point) -> Bool {
+  point.distance >= @close_focus
+    and (@marks.size < 40 or @marks.has(name))
+    and every other, mark in @marks {
+      other == name
+        or mark == point
+        or (mark.position < point.position and mark.distance < point.distance)
+        or (mark.position > point.position and mark.distance > point.distance)
+    }
+}
+
+pub spec fn Scale.keeps_marks_of(self, before: Scale, changed: Str) -> Bool {
+  every name: Text {
+    name == changed or @marks.get(name) == before.marks.get(name)
+  }
+}
+
 pub fn Scale.erase(edit self, name: Str) fails Refusal {
+  claim succeeds == (old @marks).has(name)
+  claim not @marks.has(name) and @keeps_marks_of(old self, name)
+
   if @marks.swap_remove(name) is none { fail :no_such_mark }
 }
 
+// Whether `position` is where a pull to `target` should end.
+pub spec fn Scale.places(self, target: Target, position: Int) -> Bool {
+  match target {
+    :mark(name) => @marks.get(name) is some(point) and point.position == position
+    :distance(distance) => distance >= @close_focus and @position_for(distance) == position
+  }
+}
+
 pub fn Scale.locate(self, target: Target) -> Steps fails Refusal {
+  claim succeeds == match target {
+    :mark(name) => @marks.has(name)
+    :distance(distance) => distance >= @close_focus
+  }
+
+  claim if succeeds { @places(target, result) }
+
   match target {
     :mark(name) => (@marks.get(name) else fail :no_such_mark).position
     :distance(distance) => if distance < @close_focus {
