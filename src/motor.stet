@@ -108,6 +108,7 @@ pub fn Motor.tick(edit self) {
   claim if old @state is :calibrated(_, was) {
     @state is :calibrated(_, now)
       and now.goal == was.goal
+      and now.length == was.length
       and now.ramp.time_left == max(was.ramp.time_left - 1, 0)
   }
 

@@ -184,8 +184,20 @@ pub fn Rig.subject(self) -> Distance? {
 
 // How many milliseconds are left of the focus motor's move or pull.
 pub fn Rig.focus_eta(self) -> Int {
+  claim if @destination() is some(end) and result == 0 { @motor(:focus).gear.position == end }
+
   :calibrated(_, move) = @motor(:focus).state else return 0
   move.ramp.time_left + if @plan is :then_pull(_, duration) { duration } else { 0 }
+}
+
+// Where focus will come to rest, unless it's following or uncalibrated.
+spec fn Rig.destination(self) -> Steps? {
+  :calibrated(_, move) = @motor(:focus).state else return none
+  match @plan {
+    :nothing => move.goal
+    :then_pull(to, _) => to
+    :follow(_) => none
+  }
 }
 
 spec fn Rig.is_calibrated(self, ring: Ring) -> Bool { @motor(ring).state is :calibrated(_, _) }
@@ -262,9 +274,32 @@ pub fn Rig.tick(edit self) {
 
   // Left alone, a move keeps its goal and counts down to it.
   claim every ring: Ring {
-    if (old self).motor(ring).state is :calibrated(_, was) and old @plan is :nothing {
-      @plan is :nothing and is_heading_for(@motor(ring), was.goal, max(was.ramp.time_left - 1, 0))
+    if (old self).motor(ring).state is :calibrated(_, was)
+        and (ring != :focus or old @plan is :nothing) {
+      is_heading_for(@motor(ring), was.goal, max(was.ramp.time_left - 1, 0))
     }
+  }
+
+  claim if old @plan is :nothing { @plan is :nothing }
+
+  // So does a pull of two legs, and no millisecond is lost or gained between them.
+  claim if (old self).destination() is some(end) {
+    @destination() == end and @focus_eta() == max((old self).focus_eta() - 1, 0)
+  }
+
+  // The second leg starts with the ring at the end of the first, and with all of its set time left.
+  claim if old @plan is :then_pull(_, duration)
+      and (old self).motor(:focus).state is :calibrated(_, first) {
+    if (old self).focus_eta() == duration {
+      (old self).motor(:focus).gear.position == first.goal and @plan is :nothing
+    } else {
+      @plan == old @plan and is_heading_for(@motor(:focus), first.goal, first.ramp.time_left - 1)
+    }
+  }
+
+  // On the last leg, the ring doesn't arrive early.
+  claim if (old self).destination() is some(end) and @plan is :nothing and @focus_eta() > 0 {
+    @motor(:focus).gear.position != end or (old self).motor(:focus).gear.position == end
   }
 
   // However the actor moves, a brief obstruction never draws focus away from them. The subject
