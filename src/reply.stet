@@ -1,6 +1,5 @@
 // Words the replies. Each is `ok` and some NAME=VALUE fields, or `error`, a code and a message.
 import ./lens { Ring }
-import ./motor { Motor }
 import ./optics { Distance, infinity }
 import ./refusal { Refusal }
 import ./rig { Rig }
@@ -20,19 +19,21 @@ pub fn picture(rig: Rig) -> Text {
 pub fn status(rig: Rig) -> Text {
   setting = rig.setting()
   f_number = "{setting.aperture / 10}.{setting.aperture % 10}"
-  motors = Ring.all.map(ring => motor_fields(ring.name, rig.motor(ring))).join(" ")
+  motors = Ring.all.map(ring => motor_fields(rig, ring)).join(" ")
   "{picture(rig)} range={distance(rig.stage.range())} estimate={distance(rig.estimated_focus())}"
     + " subject={distance(rig.subject())} focal={setting.focal_length} aperture={f_number} {motors}"
 }
 
 // The position and the stalls are the hardware's. The travel and the slack are as measured.
-fn motor_fields(name: Str, motor: Motor) -> Text {
+fn motor_fields(rig: Rig, ring: Ring) -> Text {
+  name = ring.name
+  motor = rig.motor(ring)
   hardware = "{name}.position={motor.gear.position} {name}.stalls={motor.gear.stalls}"
   match motor.state {
     :uncalibrated => "{name}.state=uncalibrated {hardware}"
     :finding_low_stop(_) | :finding_high_stop(_, _, _) => "{name}.state=calibrating {hardware}"
     :calibrated(known, _) => {
-      state = if motor.is_moving() { "moving" } else { "ready" }
+      state = if rig.is_moving(ring) { "moving" } else { "ready" }
       "{name}.state={state} {hardware} {name}.travel={known.travel} {name}.slack={known.slack}"
     }
   }

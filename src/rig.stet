@@ -182,6 +182,13 @@ pub fn Rig.subject(self) -> Distance? {
   if @plan is :follow(follower) { follower.subject } else { none }
 }
 
+// Focus counts as moving between the two legs of a pull, though its motor is still for a moment.
+pub fn Rig.is_moving(self, ring: Ring) -> Bool {
+  claim if ring is :focus and @is_calibrated(ring) { result == (@focus_eta() > 0) }
+
+  @motor(ring).is_moving() or (ring is :focus and @focus_eta() > 0)
+}
+
 // How many milliseconds are left of the focus motor's move or pull.
 pub fn Rig.focus_eta(self) -> Int {
   claim if @destination() is some(end) and result == 0 { @motor(:focus).gear.position == end }
@@ -231,14 +238,14 @@ pub fn Rig.mark(edit self, name: Str, measured: Distance?) fails Refusal {
 
   claim succeeds
     == ((old self).is_calibrated(:focus)
-      and not (old self).motor(:focus).is_moving()
+      and (old self).focus_eta() == 0
       and (old @scale).has_room_for(name, here))
 
   claim if succeeds { @scale.marks.get(name) == here } else { identical(self, old self) }
   claim @scale.keeps_marks_of(old @scale, name)
 
   known = @reckoning(:focus)
-  if @motor(:focus).is_moving() { fail :moving }
+  if @is_moving(:focus) { fail :moving }
   @scale.record(name, Point { position: known.position, distance: measured else @setting().focus })
 }
 

@@ -155,6 +155,54 @@ test "a pull between marks hurries to the first, and takes the set time to the s
   expect status(edit rig, "focus.position focus.state eta") == "4500 ready 0"
 }
 
+test "focus is still moving between the two legs of a pull" {
+  var rig = marked_rig()
+  (pull, first_leg) = each(("pull cup gate 2000", 304), ("pull gate cup 2000", 0))
+  tell(edit rig, [pull])
+  pass(edit rig, first_leg)
+  expect status(edit rig, "focus.state eta") == "moving 2000"
+  expect outcome(edit rig, "mark here") == "moving"
+}
+
+type Small = Int where 0 <= it <= 200
+
+// Returns a rig with the marks `from` and `to`, whose focus is partway through a move to `start`.
+fn rehearsed_rig(slack: Small, from: Small, to: Small, start: Small) -> Rig {
+  var rig = Rig()
+  tell(edit rig, ["mount travel=200 slack={slack}", "calibrate focus"])
+  pass(edit rig, 130)
+  set_marks(edit rig, [("from", from), ("to", to)])
+  tell(edit rig, ["move focus {start}"])
+  pass(edit rig, 10)
+  rig
+}
+
+test "any pull that the motor can make is at FROM with its set time left, and then at TO" (
+  slack: Small,
+  from: Small,
+  to: Small,
+  start: Small,
+  time: Small,
+) {
+  var rig = rehearsed_rig(slack, from, to, start)
+  reply = ask(edit rig, "pull from to {time}")
+  if from != to and 10 * time < (to - from).abs() + slack {
+    expect reply.starts_with("error too_fast ")
+    return
+  }
+
+  eta = field(reply, "eta").to_int() else panic("it's a number")
+  expect time <= eta <= time + 40
+  pass(edit rig, eta - time)
+  expect status(edit rig, "focus.position eta") == "{from} {time}"
+  for _ in 0..time {
+    expect (rig.motor(:focus).gear.position == to) == (from == to) and rig.is_moving(:focus)
+    rig.tick()
+  }
+
+  expect status(edit rig, "focus.position focus.state eta") == "{to} ready 0"
+}
+
 test "a pull that's refused leaves the one under way alone" {
   var rig = marked_rig()
   tell(edit rig, ["pull cup gate 2000"])
