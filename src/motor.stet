@@ -112,6 +112,7 @@ pub fn Motor.tick(edit self) {
       and now.ramp.time_left == max(was.ramp.time_left - 1, 0)
   }
 
+  claim if old @state is :uncalibrated { self == old self }
   claim if old @state is :calibrated(_, was) { @gear.has_kept_course(was.goal, old @gear) }
 
   // A hurried move makes headway at once, so one that's renewed each millisecond gets there too.

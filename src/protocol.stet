@@ -47,6 +47,8 @@ pub fn answer_command(edit rig: Rig, words: [Str]) -> Text {
 }
 
 fn run(edit rig: Rig, asked: command.Command) -> Text fails Refusal {
+  claim if fails { identical(rig, old rig) }
+
   match asked {
     :status => return reply.status(rig)
     :mount(lens) => rig.mount(lens)

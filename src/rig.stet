@@ -56,6 +56,48 @@ pub type Rig {
     }
   }
 
+  // A calibrated motor never drives against an end stop.
+  claim every method except [mount] {
+    every ring: Ring {
+      if (old self).is_calibrated(ring) {
+        @motor(ring).gear.stalls == (old self).motor(ring).gear.stalls
+      }
+    }
+  }
+
+  // An uncalibrated motor stays so, and stays still, until it's told to calibrate.
+  claim every method except [mount, calibrate] {
+    every ring: Ring {
+      if (old self).motor(ring).state is :uncalibrated { @motor(ring) == (old self).motor(ring) }
+    }
+  }
+
+  // Only an order for the motors disturbs a move, a pull or following.
+  claim every method except [
+    mount,
+    calibrate,
+    move,
+    pull,
+    pull_between,
+    follow,
+    stop,
+    tick,
+    steer_focus,
+  ] { @motors == old @motors and @plan == old @plan }
+
+  // Nothing else shifts a mark, drops a soft moment, or feeds the follower a reading.
+  claim every method except [mount, mark, unmark] { identical(@scale, old @scale) }
+  claim every method except [tick, start_take] { @soft_log == old @soft_log }
+  claim every method except [tick] {
+    @time == old @time and @sighting == old @sighting and @last_seen == old @last_seen
+  }
+
+// Whether the motors other than this one have been left to carry on as they were.
+spec fn Rig.changed_only(self, changed: Ring, before: Rig) -> Bool {
+  (changed == :focus or @plan == before.plan)
+    and every ring: Ring { ring == changed or @motor(ring) == before.motor(ring) }
+}
+
 // Whether two places are within the 10 mm that the actor could cover between two readings.
 spec fn is_beside(a: Distance?, b: Distance?) -> Bool {
   a is some(first) and b is some(second) and (first - second).abs() <= 10
@@ -97,6 +139,8 @@ pub fn Rig.mount(edit self, mounted: Lens) {
 }
 
 pub fn Rig.calibrate(edit self, ring: Ring) {
+  claim @motor(ring).state is :finding_low_stop(_) and @changed_only(ring, old self)
+
   if ring is :focus { @plan = :nothing }
   @motors[Int(ring)].calibrate()
 }
@@ -111,6 +155,7 @@ pub fn Rig.move(edit self, ring: Ring, position: Int, duration: Millis?) fails R
 
   claim if succeeds { is_heading_for(@motor(ring), position, duration) }
   claim if succeeds and ring is :focus { @plan is :nothing }
+  claim @changed_only(ring, old self)
 
   known = @reckoning(ring)
   if not (0 <= position <= known.travel) { fail :past_stop }
@@ -131,6 +176,8 @@ pub fn Rig.pull(edit self, to: Target, duration: Millis?) fails Refusal {
     @plan is :nothing and is_heading_for(@motor(:focus), @scale.locate(to), duration)
   }
 
+  claim @changed_only(:focus, old self)
+
   _ = @reckoning(:focus)  // This is the refusal to give first, since it's why marks are missing.
   @move(:focus, @scale.locate(to), duration)
 }
@@ -148,6 +195,8 @@ pub fn Rig.pull_between(edit self, from: Target, to: Target, duration: Millis) f
     is_heading_for(@motor(:focus), @scale.locate(from), none)
       and @plan == :then_pull(@scale.locate(to), duration)
   }
+
+  claim @changed_only(:focus, old self)
 
   known = @reckoning(:focus)
   start = @scale.locate(from)
@@ -167,6 +216,8 @@ pub fn Rig.follow(edit self, delay: Millis) fails Refusal {
       and now.delay == delay
       and if old @plan is :follow(was) { now.subject == was.subject and now.reach == was.reach }
   }
+
+  claim @changed_only(:focus, old self)
 
   @plan = :follow(
     if @plan is :follow(follower) {
@@ -249,7 +300,11 @@ pub fn Rig.mark(edit self, name: Str, measured: Distance?) fails Refusal {
   @scale.record(name, Point { position: known.position, distance: measured else @setting().focus })
 }
 
-pub fn Rig.unmark(edit self, name: Str) fails Refusal { @scale.erase(name) }
+pub fn Rig.unmark(edit self, name: Str) fails Refusal {
+  claim @scale.keeps_marks_of(old @scale, name)
+
+  @scale.erase(name)
+}
 
 // Where the controller believes that focus is. It has no idea until the motor is calibrated.
 pub fn Rig.estimated_focus(self) -> Distance? {
@@ -273,11 +328,7 @@ pub fn Rig.cross(edit self, distance: Distance, duration: Millis) fails Refusal 
 
 // Lets one millisecond pass.
 pub fn Rig.tick(edit self) {
-  claim every ring: Ring {
-    if (old self).motor(ring).state is :calibrated(_, _) {
-      @motor(ring).gear.stalls == (old self).motor(ring).gear.stalls
-    }
-  }
+  claim @time == old @time + 1
 
   // Left alone, a move keeps its goal and counts down to it.
   claim every ring: Ring {
@@ -378,6 +429,13 @@ spec fn is_only_briefly_blocked(stage: Stage, delay: Millis) -> Bool {
 fn Rig.steer_focus(edit self) {
   claim if old @plan is :then_pull(to, duration) and not (old self).motor(:focus).is_moving() {
     @plan is :nothing and is_heading_for(@motor(:focus), to, duration)
+  }
+
+  claim @changed_only(:focus, old self) and @motor(:focus).gear == (old self).motor(:focus).gear
+  claim if @plan is :follow(follower) {
+    @motor(:focus).state is :calibrated(_, move)
+      and move.goal == @scale.position_for(follower.subject)
+      and move.is_hurried(@motor(:focus).gear)
   }
 
   match @plan {
