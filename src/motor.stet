@@ -62,6 +62,21 @@ pub spec fn Move.is_hurried(self, gear: Gear) -> Bool {
     and @ramp.duration == gear.steps_to(@goal).ceil_div(10)
 }
 
+// How many steps are left until a calibration has touched both stops.
+pub spec fn Motor.steps_to_calibrate(self) -> Int {
+  match @state {
+    :finding_low_stop(_) => @gear.play + @gear.position + 1 + @gear.slack + @gear.travel + 1
+    :finding_high_stop(_, _, _) => @gear.slack - @gear.play + @gear.travel - @gear.position + 1
+    :uncalibrated | :calibrated(_, _) => 0
+  }
+}
+
+// Whether a calibration has come on by this many steps since `before`, or has finished in them.
+pub spec fn Motor.has_searched(self, steps: Int, before: Motor) -> Bool {
+  @steps_to_calibrate() == max(before.steps_to_calibrate() - steps, 0)
+    and (@state is :uncalibrated) == (before.state is :uncalibrated)
+}
+
 pub fn Motor.new(gear: Gear) -> Motor { Motor { gear } }
 
 // Returns none unless the motor is calibrated.
@@ -112,6 +127,7 @@ pub fn Motor.tick(edit self) {
       and now.ramp.time_left == max(was.ramp.time_left - 1, 0)
   }
 
+  claim @has_searched(10, old self)
   claim if old @state is :uncalibrated { self == old self }
   claim if old @state is :calibrated(_, was) { @gear.has_kept_course(was.goal, old @gear) }
 
@@ -122,7 +138,9 @@ pub fn Motor.tick(edit self) {
 
   match @state {
     :uncalibrated => {}
-    :finding_low_stop(_) | :finding_high_stop(_, _, _) => for _ in 0..steps_per_ms {
+    :finding_low_stop(_) | :finding_high_stop(_, _, _) => for step in 0..steps_per_ms {
+      invariant @has_searched(step, old self)
+
       @feel_for_stops()
     }
     :calibrated(known, move) => @state = drive(edit @gear, known, move)
@@ -130,6 +148,8 @@ pub fn Motor.tick(edit self) {
 }
 
 fn Motor.feel_for_stops(edit self) {
+  claim @has_searched(1, old self)
+
   match @state {
     :finding_low_stop(home) => match @gear.step(:down) {
       :free => {}

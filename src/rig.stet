@@ -330,6 +330,9 @@ pub fn Rig.cross(edit self, distance: Distance, duration: Millis) fails Refusal 
 pub fn Rig.tick(edit self) {
   claim @time == old @time + 1
 
+  // Left alone, a calibration finishes.
+  claim every ring: Ring { @motor(ring).has_searched(10, (old self).motor(ring)) }
+
   // Left alone, a move keeps its goal and counts down to it.
   claim every ring: Ring {
     if (old self).motor(ring).state is :calibrated(_, was)
