@@ -62,7 +62,7 @@ steps from the low end stop. A motor takes up to 10 steps a millisecond.
 A command may begin with a number, as in `17 pull door 500`, and then its reply does too. Count
 upward, and if no reply comes, send the same datagram again. A repeat of your latest command gets
 the first reply and isn't carried out again, and an older one gets `error stale`. The server
-remembers that for 10 seconds, for each address and port.
+remembers that for each address and port, until 10 seconds after the latest command last arrived.
 
 ## Replies
 

@@ -61,6 +61,31 @@ test "a repeated command gets its first reply, and a late one isn't carried out"
   })
 }
 
+test "a command that's sent again and again for half a minute is still carried out once" {
+  with_server(() => {
+    first = send("a", "1 calibrate")
+    for _ in 0..10 {
+      wait(3s)
+      expect send("a", "1 calibrate") == first
+    }
+
+    expect field(send("a", "2 status"), "focus.stalls") == "2"
+  })
+}
+
+test "a controller that has restarted is heard after ten seconds, however often it was refused" {
+  with_server(() => {
+    expect send("a", "7 stop").starts_with("7 ok ")
+    for _ in 0..3 {
+      wait(3s)
+      expect send("a", "1 status").starts_with("1 error stale ")
+    }
+
+    wait(1s)
+    expect send("a", "1 status").starts_with("1 ok ")
+  })
+}
+
 test "of three controllers that send someone across the same spot at once, one succeeds" {
   with_server(() => {
     replies = simulate(only: [], () => tasks.map_index(3, i => send("c{i}", "1 cross 2000 5000")))

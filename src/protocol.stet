@@ -17,15 +17,13 @@ pub fn answer<K: Key + Copy + Owned>(
 
   request = words.join(" ")
   text = match senders.judge(sender, number, request, rig.time) {
-    :stale => reply.error(:stale)
+    :stale => return "{number} {reply.error(:stale)}\n"
     :repeat(earlier) => earlier
-    :fresh => {
-      first = answer_command(edit rig, words)
-      senders.remember(sender, Exchange { number, request, reply: first, time: rig.time })
-      first
-    }
+    :fresh => answer_command(edit rig, words)
   }
 
+  // A repeat renews the memory too, since a sender whose replies are lost may go on trying.
+  senders.remember(sender, Exchange { number, request, reply: text, time: rig.time })
   "{number} {text}\n"
 }
 

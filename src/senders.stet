@@ -1,6 +1,6 @@
 // Remembers each sender's latest numbered request, because UDP can repeat and reorder datagrams.
 
-// After this many milliseconds without a new request, a sender may start its numbers again.
+// A sender may start its numbers again this many milliseconds after its latest request last came.
 const memory_ms = 10_000
 
 // A sender is forgotten early only if this many others have sent numbered requests since.
