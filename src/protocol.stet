@@ -12,14 +12,39 @@ pub fn answer<K: Key + Copy + Owned>(
   sender: K,
   datagram: [u8],
 ) -> Text? {
-  Request { number: numbered, words } = try read_request(datagram)
-  number = numbered else return "{answer_command(edit rig, words)}\n"
+  // A command that's repeated or overtaken isn't carried out, and any other is, just once.
+  claim if read_request(datagram) is some(asked) {
+    if asked.number is some(n) and (old senders).has_heard(sender, n, old rig.time) {
+      answer_command never called and identical(rig, old rig)
+    } else {
+      answer_command.calls.size == 1
+    }
+  }
 
-  request = words.join(" ")
+  // Only a fresh command changes what's remembered of its sender, but a repeat renews it.
+  claim if read_request(datagram) is some(asked) and asked.number is some(n) {
+    senders.latest(sender) is some(now)
+      and if not (old senders).has_heard(sender, n, old rig.time) {
+        now.number == n and now.request == asked.text() and now.time == rig.time
+      } else if n == now.number and asked.text() == now.request {
+        (old senders).latest(sender) is some(was) and now == Exchange { ..was, time: rig.time }
+      } else {
+        (old senders).latest(sender) == now
+      }
+  } else {
+    identical(senders, old senders)
+  }
+
+  claim senders.keeps_others(sender, old senders)
+
+  incoming = try read_request(datagram)
+  number = incoming.number else return "{answer_command(edit rig, incoming.words)}\n"
+
+  request = incoming.text()
   text = match senders.judge(sender, number, request, rig.time) {
     :stale => return "{number} {reply.error(:stale)}\n"
     :repeat(earlier) => earlier
-    :fresh => answer_command(edit rig, words)
+    :fresh => answer_command(edit rig, incoming.words)
   }
 
   // A repeat renews the memory too, since a sender whose replies are lost may go on trying.
@@ -28,6 +53,8 @@ pub fn answer<K: Key + Copy + Owned>(
 }
 
 type Request { number: Int?, words: List<Str> }
+
+fn Request.text(self) -> Text { @words.join(" ") }
 
 // Returns none for another protocol's datagram, and for a reply, since two servers that answered
 // each other's errors would never stop.

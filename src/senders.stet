@@ -15,13 +15,37 @@ pub fn Senders.new<K: Key + Copy + Owned>() -> Senders<K> { Senders { newer: Map
 
 pub type Verdict = fresh | repeat(reply: Text) | stale
 
+// What's remembered of a sender's latest request.
+pub spec fn Senders.latest(self, sender: K) -> Exchange? {
+  @newer.get(sender) else @older.get(sender)
+}
+
+// Whether this number, or a higher one, has come from the sender in the last ten seconds.
+pub spec fn Senders.has_heard(self, sender: K, number: Int, now: Int) -> Bool {
+  @latest(sender) is some(last) and number <= last.number and now - last.time < 10_000
+}
+
+// Whether all the other senders are remembered just as `before`. One may be forgotten only if
+// 10,000 are newer, and never changes in any other way.
+pub spec fn Senders.keeps_others(self, sender: K, before: Senders<K>) -> Bool {
+  every other: K {
+    other == sender
+      or @latest(other) == before.latest(other)
+      or (@latest(other) is none and before.newer.size >= 10_000 and not before.newer.has(other))
+  }
+}
+
 pub fn Senders.judge(self, sender: K, number: Int, request: Str, now: Int) -> Verdict {
+  claim (result is :fresh) == not @has_heard(sender, number, now)
+
   last = @newer.get(sender) else @older.get(sender) else return :fresh
   if number > last.number or i128(now) - last.time >= memory_ms { return :fresh }
   if number == last.number and request == last.request { :repeat(last.reply) } else { :stale }
 }
 
 pub fn Senders.remember(edit self, sender: K, take exchange: Exchange) {
+  claim @latest(sender) == exchange and @keeps_others(sender, old self)
+
   if @newer.size >= generation_size and not @newer.has(sender) {
     @older = replace(edit @newer, Map())
   }
