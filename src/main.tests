@@ -93,3 +93,38 @@ test "of three controllers that send someone across the same spot at once, one s
     expect replies.count(text => text.starts_with("1 error occupied ")) == 2
   })
 }
+
+type Number = Int where 1 <= it <= 5
+type Arrivals = List<Number> where it.size <= 8
+
+// Each command sends someone across at a distance of its own, so a second go would be refused.
+test "two controllers whose datagrams are repeated and reordered each keep their own order" (
+  first: Arrivals,
+  second: Arrivals,
+) {
+  with_server(() => {
+    _ = simulate(only: [], () => tasks.map_index(2, i => {
+      var highest = 0, highest_reply = ""
+      for number in if i == 0 { first } else { second } {
+        reply = send("c{i}", "{number} cross {1000 * number + 500 * i} 60000")
+        if number > highest {
+          expect reply.starts_with("{number} ok ")
+          (highest, highest_reply) = (number, reply)
+        } else if number == highest {
+          expect reply == highest_reply
+        } else {
+          expect reply.starts_with("{number} error stale ")
+        }
+      }
+    }))
+
+    // Just those that came ahead of every higher number were carried out.
+    for i, arrivals in [first, second] {
+      for number in 1..=5 {
+        was_in_order = arrivals.first_where(each => each >= number) == number
+        reply = send("check", "cross {1000 * number + 500 * i} 1")
+        expect reply.starts_with(if was_in_order { "error occupied " } else { "ok " })
+      }
+    }
+  })
+}

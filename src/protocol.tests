@@ -73,3 +73,51 @@ test "any datagram gets one line or nothing" (start: Few, rest: List<u8>) {
     expect text.ends_with("\n") and text.count("\n") == 1
   }
 }
+
+// Sums of these fall on both sides of the ten seconds for which a sender is remembered.
+table Pause | ms: Int {
+  no_time   | 0
+  moment    | 1
+  long      | 4999
+  longer    | 5000
+}
+
+data Delivery { pause: Pause, sender: Bool, number: Few, text: Bool }
+type Deliveries = List<Delivery> where it.size <= 16
+
+// A datagram that got an ok.
+data Accepted { sender: Bool, number: Few, line: Text, reply: Text, time: Int }
+
+test "repeated and reordered datagrams get the answers that README.md gives" (all: Deliveries) {
+  var rig = Rig(), history = Senders<Bool>(), accepted = List<Accepted>()
+  for Delivery { pause, sender, number, text } in all {
+    tell(edit rig, ["actor none"])  // So there's an actor only if this datagram is carried out.
+    pass(edit rig, pause.ms)
+    line = "{number} actor {if text { 1000 } else { 2000 }}"
+    got = answer(edit rig, edit history, sender, line) else panic("it's a command")
+
+    recent = accepted.filter(each => each.sender == sender and rig.time - each.time < 10_000)
+    is_new = recent.all(each => each.number < number)
+    expect (rig.stage.actor() is not none) == is_new
+    if is_new {
+      expect got.starts_with("{number} ok time={rig.time} ")
+    } else if recent.last() is some(latest) and latest.line == line {
+      expect got == latest.reply
+    } else {
+      expect got.starts_with("{number} error stale ")
+      continue
+    }
+
+    accepted.push(Accepted { sender, number, line, reply: got, time: rig.time })
+  }
+}
+
+test "a numbered command that was refused isn't carried out by a late copy" {
+  var rig = Rig(), history = Senders<Int>()
+  first = answer(edit rig, edit history, 1, "1 move focus 5")
+  tell(edit rig, ["calibrate"])
+  pass(edit rig, 2000)
+  expect first is some(text) and text.starts_with("1 error uncalibrated ")
+  expect answer(edit rig, edit history, 1, "1 move focus 5") == first
+  expect rig.focus_eta() == 0
+}
