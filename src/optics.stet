@@ -23,9 +23,19 @@ pub data DepthOfField { near: Distance, far: Distance }
 
 pub fn DepthOfField.has(self, distance: Distance) -> Bool { @near <= distance <= @far }
 
+// Whether a point at this distance blurs to at most 1/40 mm. With focal length f, f-number N and
+// focus at s, a thin lens blurs it to f² |distance - s| / (N distance |s - f|).
+pub spec fn Setting.is_sharp(self, distance: Distance) -> Bool {
+  40 * 10 * @focal_length * @focal_length * (distance - @focus).abs()
+    <= @aperture * distance * (@focus - @focal_length).abs()
+}
+
 // Uses the thin-lens formulas, and rounds inward so that nothing soft is called sharp.
 pub fn Setting.depth_of_field(self) -> DepthOfField {
   claim result.near <= @focus <= result.far
+  claim every distance: Distance {
+    (result.near <= distance <= result.far) == @is_sharp(distance)
+  }
 
   // These are the hyperfocal distance and the distance past the lens's focal point, both times the
   // aperture to keep them whole numbers.

@@ -467,6 +467,8 @@ pub fn Rig.setting(self) -> Setting {
 
 // Whether the actor is outside the depth of field, even if someone is hiding them.
 pub fn Rig.is_soft(self) -> Bool {
+  claim result == (@stage.actor() is some(actor) and not @setting().is_sharp(actor))
+
   @stage.actor() is some(distance) and not @setting().depth_of_field().has(distance)
 }
 

@@ -18,6 +18,11 @@ pub fn SoftLog.new() -> SoftLog { SoftLog {} }
 pub fn SoftLog.record(edit self, time: Int) {
   claim @total_ms == old @total_ms + 1
   claim @latest.last() is some(moment) and moment.last == time
+  claim if (old @latest).last() is some(was) and was.last + 1 == time {
+    @count == old @count and @latest.last()?.first == was.first
+  } else {
+    @count == old @count + 1 and @latest.last()?.first == time
+  }
 
   @total_ms += 1
   if edit @latest.last() is some(moment) and moment.last < time and moment.last + 1 == time {

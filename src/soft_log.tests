@@ -35,3 +35,45 @@ test "a long take lists its latest moments, and counts them all" {
   expect log.latest
     == List.filled_by(40, i => SoftMoment { first: 600 + 10 * i, last: 601 + 10 * i })
 }
+
+type Near = Int where 1050 <= it <= 1250
+type Short = Int where 0 <= it <= 30
+type Position = Int where 2900 <= it <= 3100
+type Change = walks(Near, time: Short) | leaves | pulls(Position) | crosses(time: Short) | new_take
+type Changes = List<(Change, Short)> where it.size <= 20
+
+fn number(reply: Str, name: Str) -> Int? { field(reply, name).to_int() }
+
+test "one reply at the end reports what a reply each millisecond would have" (changes: Changes) {
+  var rig = calibrated_rig(), soft_times = List<Int>()
+  for (change, pause) in changes {
+    match change {
+      :walks(to, time) =>
+        tell(edit rig, [if rig.stage.actor() is none { "actor {to}" } else { "actor {to} {time}" }])
+      :leaves => tell(edit rig, ["actor none"])
+      :pulls(position) => tell(edit rig, ["move focus {position}"])
+      :crosses(time) => _ = ask(edit rig, "cross 600 {time}")
+      :new_take => {
+        tell(edit rig, ["take"])
+        soft_times.clear()
+      }
+    }
+
+    for _ in 0..pause {
+      rig.tick()
+      reply = ask(edit rig, "marks")
+      is_soft = number(reply, "actor") is some(actor)
+        and number(reply, "near") is some(near)
+        and number(reply, "far") is some(far)
+        and (actor < near or actor > far)
+      expect field(reply, "soft") == if is_soft { "yes" } else { "no" }
+      if is_soft { soft_times.push(rig.time) }
+    }
+  }
+
+  firsts = soft_times.filter(time => not soft_times.has(time - 1))
+  lasts = soft_times.filter(time => not soft_times.has(time + 1))
+  listed = List.filled_by(firsts.size, i => "{firsts[i]}-{lasts[i]}").last_items(40).join(",")
+  expect status(edit rig, "soft_moments soft_ms") == "{firsts.size} {soft_times.size}"
+  expect moments(edit rig) == if firsts.is_empty() { "none" } else { listed }
+}
