@@ -36,7 +36,7 @@ pub type Rig {
     each.gear.travel == @lens.travel and each.gear.slack == @lens.slack
   }
 
-  claim @scale.travel == @lens.travel
+  claim @scale.travel == @lens.travel and @scale.close_focus == @lens.close_focus
 
   // A pull that's waiting to start is still possible in its time.
   claim if @plan is :then_pull(to, duration) {
@@ -64,6 +64,9 @@ pub type Rig {
       }
     }
   }
+
+  // The only way to change the lens is the one that cancels the calibration.
+  claim every method except [mount] { @lens == old @lens }
 
   // An uncalibrated motor stays so, and stays still, until it's told to calibrate.
   claim every method except [mount, calibrate] {

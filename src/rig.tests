@@ -66,6 +66,15 @@ test "a motor goes right up to each stop, and no farther" {
   }
 }
 
+test "a move needs a motor, a whole position and a time of up to a day" {
+  var rig = calibrated_rig()
+  expect outcome(edit rig, "move shutter 100") == "bad_motor"
+  expect outcome(edit rig, "move focus {each("1.5", "far", "99999999999999999999")}")
+    == "bad_position"
+  expect outcome(edit rig, "move focus 100 {each("-1", "86400001")}") == "bad_time"
+  expect field(ask(edit rig, "move focus 100 86400000"), "eta") == "86400000"
+}
+
 test "closing the iris deepens the focus, and zooming in makes it shallower" {
   var rig = calibrated_rig()
   tell(edit rig, ["move iris 6000"])
