@@ -4,6 +4,15 @@
 - **What should focus do while the actor is hidden?** It holds still. Guessing where they have gone
   could pull focus off an actor who has stopped, which the spec forbids. So an actor who keeps
   walking behind someone can go soft until they're seen again.
+- **What if someone crosses within 10 mm of the actor?** The rangefinder can't tell that from the
+  actor taking a step, so focus goes to them, by up to 10 mm, until they've gone. It's the one
+  exception to rule 5. Closing it would mean refusing that `cross`, or lagging behind a real step.
+- **How long can the network hold a datagram?** Under 10 seconds, we assume. A copy that comes after
+  its sender has been quiet for longer is carried out, despite rule 7, since it looks just like the
+  first command of a controller that has restarted.
+- **Can people cross at a slant?** Not on this stage, where they keep their distance. So anyone
+  who's coming or going is taken for the actor, unless they stepped in front somewhere that the
+  actor couldn't have reached. A real rangefinder, with noise and slanting paths, would need more.
 - **Is the rangefinder simulated too?** Yes. Commands place an actor and send people across, and the
   rangefinder reads whoever is nearest. That way the server knows when the actor is really soft.
 - **Which motors make up the set?** Focus, iris and zoom. Only focus has marks.
@@ -26,20 +35,23 @@
   turns at an even speed.
 - A new move or pull replaces that motor's last one. Moving, pulling or calibrating focus ends
   following, and so does changing the lens.
+- Focus counts as moving for the whole of `pull FROM TO TIME`, even at the moment that it's at FROM.
 - A mark is refused while focus is moving, or if it contradicts another mark. Using a name again
   replaces that mark. A name is up to 12 letters, digits, `-` and `_`, and begins with a letter.
 - Beyond the outermost marks, the scale runs to the lens's close focus and to infinity at the stops.
-- A reading within 10 mm of the one a millisecond before is taken to be the same person. So an actor
-  who walks right through a passer-by can be confused with them.
+- A reading within 10 mm of the one a millisecond before is taken to be the same person. So when the
+  actor walks right through a passer-by and behind them, focus waits where the two met.
 - Following starts from where focus is. Anyone farther away is taken at once, and anyone nearer once
   they've been in view for the delay. On an empty stage, focus holds.
 - An actor who came nearer while hidden is picked up as soon as they're seen to move, even if they
   walked out in front of the passer-by. One who stands still looks like a second passer-by, and has
-  to be in view for the delay. So does one who appears nearer than 10 m/s could have brought them.
+  to be in view for the delay. One who jumps nearer in plain view, at over 10 m/s, waits too, until
+  they're seen to move somewhere that they could have reached at that speed.
 - Two people can't cross within 100 mm of each other at once, and at most 1,000 can be crossing.
 - An actor is sharp or soft even while hidden. An empty stage is never soft.
 - Changing the lens leaves the stage and the take's soft moments alone.
 - All three rings have the same travel, of up to 100,000 steps, and the same slack. A prime's zoom
   ring turns, but does nothing.
 - A datagram that's blank, too long, not ASCII text, or itself a reply gets no answer.
+- A numbered command that's refused uses up its number. A stale one doesn't renew the 10 seconds.
 - A sender's latest number may be forgotten early if 10,000 other senders have numbered commands since.

@@ -90,27 +90,57 @@ reply is `ok` and these fields. It comes at once, without waiting for a motor.
 
 ## What's proved
 
-These hold of the simulated gear in src/gear.stet, for any travel and slack:
+The proofs are about the simulated rig, for any travel and slack. Most say what one command or one
+millisecond does, whatever came before.
 
-- A calibration that finishes has measured the travel and the slack exactly.
+**Motors**
+- A calibration that's left alone finishes, and has then measured the travel and the slack exactly.
 - A calibrated motor never drives against an end stop.
-- Changing the lens leaves every motor uncalibrated, with no marks. An uncalibrated motor refuses
-  to move, pull or follow.
-- A mark records where the ring really is. A pull to that mark that's left alone ends with the ring
-  exactly there, from either direction, when its time is up and not before.
-- The position for a distance is between the marks around it, and marks never contradict each other.
-- Once the actor is being followed, the distance to focus on doesn't change while people hide them,
-  if each is there for less than the delay. That's for people who keep their distance from the
-  camera, and are over 10 mm from the actor and from each other. An actor in plain view, at up to
-  10 m/s, is followed at once. Feeding in the stage's readings, and turning the ring to that
-  distance, are only tested.
-- Every millisecond that ends with the actor judged soft is added to `soft_ms`, and no other is. The
-  depth of field includes the distance in focus. Its exact limits, and that judgment, are only tested.
+- Changing the lens leaves every motor uncalibrated, with no marks. An uncalibrated motor stays
+  still, and refuses to move, pull, mark or follow, until it's calibrated.
 
-Also only tested: that calibration finishes, the interpolation's exact values, the hand-over between
-the two legs of `pull FROM TO TIME`, picking up an actor who moved while hidden, the list of soft
-moments, numbered commands, and reading commands and wording replies. The lens's curves use floats,
-and their range is checked at run time. test/shoot.py runs the built server in real time.
+**Marks and pulls**
+- A mark is accepted just when focus is calibrated and still, there's room, and its distance is
+  possible and agrees with the other marks. It records where the ring really is, and stays as it is
+  until it's replaced or erased, or the lens is changed.
+- A move or a pull is accepted just when the motor is calibrated, the places exist, and the time is
+  enough for the turn and all of the slack.
+- One that's left alone ends with the ring exactly on its position, mark or distance, from either
+  direction, when its time is up and not before. `pull FROM TO TIME` first hurries to FROM, and is
+  exactly there with all of TIME left. Only another order for that motor, `stop` or `mount`
+  disturbs it.
+- Marks never contradict each other, and the position for a distance is between the marks around it.
+  Its exact value is only tested.
+
+**Following.** The *subject* is the distance that's being followed, and a passer-by is *brief* until
+they've been there for the delay.
+- While a followed actor stands still, brief passers-by don't change the subject, unless they cross
+  within 10 mm of the actor.
+- However the actor moves, a brief passer-by can only move the subject farther off, and not past the
+  actor, or to within 10 mm of where the rangefinder last read the actor.
+- The ring closes on the subject's position each millisecond, and stays put once it's there. That
+  it's quick enough to keep a walking actor sharp is only tested.
+- An actor whom the rangefinder reads is followed at once if they're no nearer than the subject. A
+  nearer one is followed as soon as they're seen to move, if they've kept to 10 m/s since they were
+  last followed. One who came nearer while hidden and then stands still has to wait for the delay.
+  Picking them up then, and where following starts from, are only tested.
+
+**Soft moments**
+- `near` to `far` is exactly the distances that a thin lens blurs by at most 0.025 mm.
+- Every millisecond that ends with the actor outside them is added to `soft_ms`, and no other is.
+  Only `take` clears it. Counting and listing the moments of a whole take are only tested.
+
+**Commands**
+- A numbered command isn't carried out if that number or a higher one is remembered from its sender,
+  and any other command is tried just once. A number is remembered for 10 seconds from its latest
+  copy, unless a flood of other senders pushes it out. That this takes 10,000 of them, and that a
+  repeat gets the first reply, are only tested.
+- A refusal leaves the rig as it was.
+
+Also only tested: the socket and the clock, reading a datagram as a number and a command, calling
+the right part of the rig for it, wording replies, the even speed of a pull, and the path of the
+actor's walk. The lens's curves use floats, and their range is checked at run time. test/shoot.py
+runs the built server in real time.
 
 ## The code
 
