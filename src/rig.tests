@@ -258,6 +258,17 @@ test "an actor who walks to and fro stays sharp, despite the slack" {
   expect status(edit rig, "subject soft_ms focus.stalls") == "1500 0 2"
 }
 
+test "focus is moving while it follows a walking actor, and takes a mark once they've stopped" {
+  var rig = following_rig()
+  tell(edit rig, ["actor 1500 1000"])
+  pass(edit rig, 800)
+  expect status(edit rig, "focus.state") == "moving"
+  expect outcome(edit rig, "mark spot 1500") == "moving"
+  pass(edit rig, 400)
+  expect status(edit rig, "focus.state") == "ready"
+  tell(edit rig, ["mark spot 1500"])
+}
+
 test "an obstruction 1 ms short of the delay doesn't move the ring, and one that lasts it does" {
   var rig = following_rig()
   position = rig.motor(:focus).gear.position
