@@ -366,6 +366,11 @@ pub fn Rig.tick(edit self) {
     @motor(:focus).gear.position != end or (old self).motor(:focus).gear.position == end
   }
 
+  // Whatever is turning the ring, focus isn't called still unless that turn was its last.
+  claim if @motor(:focus).gear.position != (old self).motor(:focus).gear.position {
+    @is_moving(:focus) or @destination() == @motor(:focus).gear.position
+  }
+
   // However the actor moves, a brief obstruction never draws focus away from them. The subject
   // stays put, or moves back toward the actor, or goes to where the actor was last seen.
   claim if old @plan is :follow(was) and is_only_briefly_blocked(@stage, was.delay) {
