@@ -36,6 +36,7 @@
 - A new move or pull replaces that motor's last one. Moving, pulling or calibrating focus ends
   following, and so does changing the lens.
 - Focus counts as moving for the whole of `pull FROM TO TIME`, even at the moment that it's at FROM.
+  While it's following, it counts as moving until its ring has been still for 100 ms.
 - A mark is refused while focus is moving, or if it contradicts another mark. Using a name again
   replaces that mark. A name is up to 12 letters, digits, `-` and `_`, and begins with a letter.
 - Beyond the outermost marks, the scale runs to the lens's close focus and to infinity at the stops.

@@ -10,6 +10,10 @@ import ./scale { Point, Scale, Target }
 import ./soft_log { SoftLog }
 import ./stage { Stage }
 
+// A ring that follows a slow walk rests between its steps, so it's only called still after this
+// long.
+const settling_ms = 100
+
 // What the focus motor is to do, beyond finishing its move.
 type Plan =
   | nothing
@@ -22,6 +26,7 @@ pub type Rig {
   pub readonly scale: Scale,
   motors: [Motor; 3],  // in the order of Ring
   plan: Plan = :nothing,
+  settling_left: Millis = 0,  // how much longer the focus ring has to rest, since it last turned
   pub readonly stage: Stage = Stage(),
   sighting: Sighting? = none,  // who the rangefinder sees, whether or not focus is following it
   pub readonly soft_log: SoftLog = SoftLog(),
@@ -67,6 +72,8 @@ pub type Rig {
 
   // The only way to change the lens is the one that cancels the calibration.
   claim every method except [mount] { @lens == old @lens }
+
+  claim every method except [mount, tick] { @settling_left == old @settling_left }
 
   // An uncalibrated motor stays so, and stays still, until it's told to calibrate.
   claim every method except [mount, calibrate] {
@@ -236,11 +243,19 @@ pub fn Rig.subject(self) -> Distance? {
   if @plan is :follow(follower) { follower.subject } else { none }
 }
 
-// Focus counts as moving between the two legs of a pull, though its motor is still for a moment.
+// Focus can count as moving while its motor is still for a moment: between the two legs of a pull,
+// or between the steps that follow a walk.
 pub fn Rig.is_moving(self, ring: Ring) -> Bool {
-  claim if ring is :focus and @is_calibrated(ring) { result == (@focus_eta() > 0) }
+  claim if ring is :focus and @is_calibrated(ring) {
+    result == (@focus_eta() > 0 or (@plan is :follow(_) and @settling_left > 0))
+  }
 
-  @motor(ring).is_moving() or (ring is :focus and @focus_eta() > 0)
+  if @motor(ring).is_moving() { return true }
+  ring is :focus and match @plan {
+    :nothing => false
+    :then_pull(_, duration) => duration > 0
+    :follow(_) => @settling_left > 0
+  }
 }
 
 // How many milliseconds are left of the focus motor's move or pull.
@@ -292,7 +307,7 @@ pub fn Rig.mark(edit self, name: Str, measured: Distance?) fails Refusal {
 
   claim succeeds
     == ((old self).is_calibrated(:focus)
-      and (old self).focus_eta() == 0
+      and not (old self).is_moving(:focus)
       and (old @scale).has_room_for(name, here))
 
   claim if succeeds { @scale.marks.get(name) == here } else { identical(self, old self) }
@@ -371,6 +386,13 @@ pub fn Rig.tick(edit self) {
     @is_moving(:focus) or @destination() == @motor(:focus).gear.position
   }
 
+  // The ring has settled once it has rested for 100 ms.
+  claim if @motor(:focus).gear.position == (old self).motor(:focus).gear.position {
+    @settling_left == max(old @settling_left - 1, 0)
+  } else {
+    @settling_left == 100
+  }
+
   // However the actor moves, a brief obstruction never draws focus away from them. The subject
   // stays put, or moves back toward the actor, or goes to where the actor was last seen.
   claim if old @plan is :follow(was) and is_only_briefly_blocked(@stage, was.delay) {
@@ -422,7 +444,10 @@ pub fn Rig.tick(edit self) {
   if reading == @stage.actor() { @last_seen = reading }
   @sighting = reading.map(distance => next_sighting(@sighting, distance))
   @steer_focus()
+  before = @motor(:focus).gear.position
   for edit each in @motors { each.tick() }
+  has_turned = @motor(:focus).gear.position != before
+  @settling_left = if has_turned { settling_ms } else { max(@settling_left - 1, 0) }
   if @is_soft() { @soft_log.record(@time) }
 }
 

@@ -269,6 +269,28 @@ test "focus is moving while it follows a walking actor, and takes a mark once th
   tell(edit rig, ["mark spot 1500"])
 }
 
+test "following counts as moving until the ring has been still for 100 ms, or it's stopped" {
+  var rig = following_rig()
+  position = rig.motor(:focus).gear.position
+  tell(edit rig, ["actor 3005"])
+  pass(edit rig, 1)
+  expect rig.motor(:focus).gear.position != position
+  for _ in 0..100 {
+    expect status(edit rig, "focus.state iris.state eta") == "moving ready 0"
+    rig.tick()
+  }
+
+  expect status(edit rig, "focus.state") == "ready"
+  tell(edit rig, ["actor 9000 6000"])
+  pass(edit rig, 10)
+  for _ in 0..5000 {
+    rig.tick()
+    expect rig.is_moving(:focus)
+  }
+
+  tell(edit rig, ["stop", "mark here"])
+}
+
 test "an obstruction 1 ms short of the delay doesn't move the ring, and one that lasts it does" {
   var rig = following_rig()
   position = rig.motor(:focus).gear.position
