@@ -331,6 +331,31 @@ test "starting to follow, or changing the delay, while someone crosses doesn't f
   expect status(edit rig, "subject soft_ms") == "3000 0"
 }
 
+test "starting to follow on an empty stage doesn't turn the ring, and nor does a mark" {
+  var rig = calibrated_rig()
+  tell(edit rig, ["move focus 5900"])
+  pass(edit rig, 700)
+  position = each(102, 3000, 6000)
+  tell(edit rig, ["mark hills inf", "move focus {position}"])
+  pass(edit rig, 700)
+  for order in ["follow 500", "unmark hills", "mark here"] {
+    tell(edit rig, [order])
+    pass(edit rig, 700)
+    expect status(edit rig, "focus.position") == "{position}"
+  }
+}
+
+test "a sharp actor stays sharp if following starts while they're hidden" {
+  var rig = Rig()
+  tell(edit rig, ["mount focal=100 close=300", "calibrate"])
+  pass(edit rig, 2000)
+  tell(edit rig, ["move focus 105"])
+  pass(edit rig, 700)
+  tell(edit rig, ["actor 307", "cross 200 400", "follow 500"])
+  pass(edit rig, 400)
+  expect status(edit rig, "focus soft_ms") == "307 0"
+}
+
 test "an actor who has been in view for the delay is picked up as soon as following starts" {
   var rig = marked_rig()
   tell(edit rig, ["actor 900"])
