@@ -227,6 +227,13 @@ pub fn Rig.follow(edit self, delay: Millis) fails Refusal {
       and if old @plan is :follow(was) { now.subject == was.subject and now.reach == was.reach }
   }
 
+  // The ring waits just where it is for someone to follow, unless it's following already.
+  claim if old @plan is :follow(_) {
+    @motor(:focus) == (old self).motor(:focus)
+  } else {
+    fails or is_heading_for(@motor(:focus), (old self).motor(:focus).gear.position, 0)
+  }
+
   claim @changed_only(:focus, old self)
 
   @plan = :follow(
@@ -415,6 +422,14 @@ pub fn Rig.tick(edit self) {
   // The ring gets nearer to the subject's position each millisecond, and stays put once it's there.
   claim if @subject() is some(subject) {
     @motor(:focus).gear.has_closed_on(@scale.position_for(subject), (old self).motor(:focus).gear)
+  }
+
+  // While the stage is empty or the subject is hidden, nothing gives the ring anywhere new to go.
+  claim if @subject() is some(subject)
+      and @stage.range() != subject
+      and (old self).motor(:focus).state is :calibrated(_, was) {
+    is_heading_for(@motor(:focus), was.goal, max(was.ramp.time_left - 1, 0))
+      and @motor(:focus).gear.has_kept_course(was.goal, (old self).motor(:focus).gear)
   }
 
   // An actor in view is followed at once if they're no nearer than the subject, or if they've just
