@@ -43,7 +43,8 @@
 - A reading within 10 mm of the one a millisecond before is taken to be the same person. So when the
   actor walks right through a passer-by and behind them, focus waits where the two met.
 - Following starts from where focus is. Anyone farther away is taken at once, and anyone nearer once
-  they've been in view for the delay. On an empty stage, focus holds.
+  they've been in view for the delay. On an empty stage, focus holds. A change to the marks turns
+  the ring only once the subject is in view.
 - An actor who came nearer while hidden is picked up as soon as they're seen to move, even if they
   walked out in front of the passer-by. One who stands still looks like a second passer-by, and has
   to be in view for the delay. One who jumps nearer in plain view, at over 10 m/s, waits too, until

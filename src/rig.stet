@@ -236,13 +236,12 @@ pub fn Rig.follow(edit self, delay: Millis) fails Refusal {
 
   claim @changed_only(:focus, old self)
 
-  @plan = :follow(
-    if @plan is :follow(follower) {
-      Follower { ..follower, delay }
-    } else {
-      Follower(@estimated_focus() else fail :uncalibrated, delay)
-    }
-  )
+  if @plan is :follow(follower) {
+    @plan = :follow(Follower { ..follower, delay })
+  } else {
+    @plan = :follow(Follower(@estimated_focus() else fail :uncalibrated, delay))
+    @motors[Int(Ring.focus)].stop()
+  }
 }
 
 // The distance that focus is following, if it is.
@@ -419,9 +418,11 @@ pub fn Rig.tick(edit self) {
     @subject() == was.subject and @last_seen == was.subject
   }
 
-  // The ring gets nearer to the subject's position each millisecond, and stays put once it's there.
-  claim if @subject() is some(subject) {
-    @motor(:focus).gear.has_closed_on(@scale.position_for(subject), (old self).motor(:focus).gear)
+  // While the subject is in view, the ring closes on their position, and then stays put.
+  claim if @subject() is some(subject) and @stage.range() == subject {
+    @motor(:focus).state is :calibrated(_, move)
+      and move.goal == @scale.position_for(subject)
+      and @motor(:focus).gear.has_closed_on(move.goal, (old self).motor(:focus).gear)
   }
 
   // While the stage is empty or the subject is hidden, nothing gives the ring anywhere new to go.
@@ -478,15 +479,23 @@ spec fn is_only_briefly_blocked(stage: Stage, delay: Millis) -> Bool {
 }
 
 fn Rig.steer_focus(edit self) {
-  claim if old @plan is :then_pull(to, duration) and not (old self).motor(:focus).is_moving() {
-    @plan is :nothing and is_heading_for(@motor(:focus), to, duration)
+  claim if old @plan is :then_pull(to, duration) {
+    if (old self).motor(:focus).is_moving() {
+      @plan == old @plan and @motor(:focus) == (old self).motor(:focus)
+    } else {
+      @plan is :nothing and is_heading_for(@motor(:focus), to, duration)
+    }
   }
 
   claim @changed_only(:focus, old self) and @motor(:focus).gear == (old self).motor(:focus).gear
   claim if @plan is :follow(follower) {
-    @motor(:focus).state is :calibrated(_, move)
-      and move.goal == @scale.position_for(follower.subject)
-      and move.is_hurried(@motor(:focus).gear)
+    if @sighting?.distance == follower.subject {
+      @motor(:focus).state is :calibrated(_, move)
+        and move.goal == @scale.position_for(follower.subject)
+        and move.is_hurried(@motor(:focus).gear)
+    } else {
+      @motor(:focus) == (old self).motor(:focus)
+    }
   }
 
   match @plan {
@@ -495,11 +504,16 @@ fn Rig.steer_focus(edit self) {
       @plan = :nothing
       @motors[Int(Ring.focus)].move_to(to, duration)
     }
-    :follow(follower) => {
+    :follow(follower) => if @sighting is some(seen) {
       var next = follower
-      if @sighting is some(seen) { next.see(seen) }
+      next.see(seen)
       @plan = :follow(next)
-      @motors[Int(Ring.focus)].move_to(@scale.position_for(next.subject))
+
+      // Only a reading of the subject turns the ring. Before the first one, the subject is just an
+      // estimate, whose position may not be quite where the ring is.
+      if seen.distance == next.subject {
+        @motors[Int(Ring.focus)].move_to(@scale.position_for(next.subject))
+      }
     }
   }
 }

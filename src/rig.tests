@@ -345,6 +345,15 @@ test "starting to follow on an empty stage doesn't turn the ring, and nor does a
   }
 }
 
+test "starting to follow halts a pull, and the ring waits there for someone to follow" {
+  var rig = marked_rig()
+  tell(edit rig, ["pull door 1000"])
+  pass(edit rig, 500)
+  tell(edit rig, ["follow 500"])
+  pass(edit rig, 1000)
+  expect status(edit rig, "focus.position focus.state") == "3750 ready"
+}
+
 test "a sharp actor stays sharp if following starts while they're hidden" {
   var rig = Rig()
   tell(edit rig, ["mount focal=100 close=300", "calibrate"])
