@@ -10,6 +10,16 @@ test "each motor is calibrated by itself, and it takes time" {
   expect status(edit rig, "iris.travel iris.slack iris.position iris.stalls") == "6000 40 0 2"
 }
 
+// The ring is on its way down, on its way up, and being put back.
+test "a calibration that's ordered again before it ends still puts the ring back" {
+  var rig = Rig()
+  tell(edit rig, ["calibrate focus"])
+  pass(edit rig, each(200, 500, 1000))
+  tell(edit rig, ["calibrate"])
+  pass(edit rig, 2000)
+  expect status(edit rig, "focus.state focus.position") == "ready 3000"
+}
+
 test "changing the lens cancels every calibration, finished or not" {
   var rig = calibrated_rig()
   tell(edit rig, ["calibrate zoom", each("mount", "mount focal=35 travel=900")])
