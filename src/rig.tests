@@ -20,6 +20,28 @@ test "a calibration that's ordered again before it ends still puts the ring back
   expect status(edit rig, "focus.state focus.position") == "ready 3000"
 }
 
+type Pause = Int where 0 <= it <= 50
+
+test "however often and whenever a ring is calibrated, it ends up where it was" (
+  ring: Ring,
+  position: Small,
+  slack: Small,
+  pauses: List<Pause>,
+) {
+  var rig = Rig()
+  tell(edit rig, ["mount travel=200 slack={slack}", "calibrate"])
+  pass(edit rig, 130)
+  tell(edit rig, ["move {ring.name} {position}"])
+  pass(edit rig, 40)
+  for pause in pauses {
+    tell(edit rig, ["calibrate"])
+    pass(edit rig, pause)
+  }
+
+  pass(edit rig, 130)
+  expect status(edit rig, "{ring.name}.state {ring.name}.position") == "ready {position}"
+}
+
 test "changing the lens cancels every calibration, finished or not" {
   var rig = calibrated_rig()
   tell(edit rig, ["calibrate zoom", each("mount", "mount focal=35 travel=900")])
