@@ -28,7 +28,8 @@
 
 ## Other rules
 - Calibrating again first forgets the old calibration, so that motor touches its stops. The marks
-  are kept. `stop` during a calibration leaves the motor uncalibrated.
+  are kept. But a calibration that's still under way, or is putting its ring back, just carries on.
+  `stop` before it has found both stops leaves the motor uncalibrated.
 - A position beyond a stop, or a distance nearer than the lens can focus, is refused. But a followed
   actor who comes too close leaves the ring at its stop, and is flagged soft.
 - A timed move is refused if the motor couldn't make it with all of the slack in its way. The ring

@@ -10,7 +10,12 @@ pub const steps_per_ms = 10
 pub data Reckoning { travel: Steps, slack: Steps, position: Steps, play: Steps }
 
 // The motor's latest move. `length` is how far the ring had to go when it began.
-pub data Move { goal: Steps, length: Steps, ramp: Ramp }
+pub data Move {
+  goal: Steps,
+  length: Steps,
+  ramp: Ramp,
+  is_going_home: Bool = false,  // It's the last part of a calibration.
+}
 
 // `home` is where the ring was when calibration began, and where it's put back.
 pub type State =
@@ -77,6 +82,16 @@ pub spec fn Motor.has_searched(self, steps: Int, before: Motor) -> Bool {
     and (@state is :uncalibrated) == (before.state is :uncalibrated)
 }
 
+// Where a calibration will leave the ring, whether it's under way or is ordered now.
+pub spec fn Motor.home(self) -> Int {
+  match @state {
+    :finding_low_stop(turned) => @gear.position + turned
+    :finding_high_stop(home, _, _) => home
+    :calibrated(_, move) if move.is_going_home and move.ramp.time_left > 0 => move.goal
+    :uncalibrated | :calibrated(_, _) => @gear.position
+  }
+}
+
 pub fn Motor.new(gear: Gear) -> Motor { Motor { gear } }
 
 // Returns none unless the motor is calibrated.
@@ -92,8 +107,16 @@ pub fn Motor.is_moving(self) -> Bool {
   }
 }
 
-// Starts to look for the end stops, and forgets any earlier calibration.
-pub fn Motor.calibrate(edit self) { @state = :finding_low_stop(0) }
+// Whether it's looking for the end stops, or is putting the ring back afterward.
+pub fn Motor.is_calibrating(self) -> Bool {
+  if @state is :calibrated(_, move) { move.is_going_home and @is_moving() } else { @is_moving() }
+}
+
+// Starts to look for the end stops, and forgets any earlier calibration. One that's under way just
+// carries on, since only it knows where the ring belongs.
+pub fn Motor.calibrate(edit self) {
+  if not @is_calibrating() { @state = :finding_low_stop(0) }
+}
 
 // Starts a move in place of any other. If `duration` is too short, it goes as fast as it can.
 pub fn Motor.move_to(edit self, goal: Steps, duration: Millis = 0) {
@@ -128,6 +151,7 @@ pub fn Motor.tick(edit self) {
   }
 
   claim @has_searched(10, old self)
+  claim if (old self).is_calibrating() { @home() == (old self).home() }
   claim if old @state is :uncalibrated { self == old self }
   claim if old @state is :calibrated(_, was) { @gear.has_kept_course(was.goal, old @gear) }
 
@@ -139,7 +163,7 @@ pub fn Motor.tick(edit self) {
   match @state {
     :uncalibrated => {}
     :finding_low_stop(_) | :finding_high_stop(_, _, _) => for step in 0..steps_per_ms {
-      invariant @has_searched(step, old self)
+      invariant @has_searched(step, old self) and @home() == (old self).home()
 
       @feel_for_stops()
     }
@@ -149,6 +173,7 @@ pub fn Motor.tick(edit self) {
 
 fn Motor.feel_for_stops(edit self) {
   claim @has_searched(1, old self)
+  claim @home() == (old self).home()
 
   match @state {
     :finding_low_stop(home) => match @gear.step(:down) {
@@ -163,7 +188,7 @@ fn Motor.feel_for_stops(edit self) {
       :turning => @state = :finding_high_stop(home, slack, travel + 1)
       :stalled => {
         known = Reckoning { travel, slack, position: travel, play: slack }
-        @state = :calibrated(known, known.plan(home, 0))
+        @state = :calibrated(known, Move { ..known.plan(home, 0), is_going_home: true })
       }
     }
     :uncalibrated | :calibrated(_, _) => {}

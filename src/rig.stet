@@ -149,7 +149,14 @@ pub fn Rig.mount(edit self, mounted: Lens) {
 }
 
 pub fn Rig.calibrate(edit self, ring: Ring) {
-  claim @motor(ring).state is :finding_low_stop(_) and @changed_only(ring, old self)
+  claim if (old self).motor(ring).is_calibrating() {
+    @motor(ring) == (old self).motor(ring)
+  } else {
+    @motor(ring).state is :finding_low_stop(_)
+  }
+
+  claim @motor(ring).home() == (old self).motor(ring).home() and @changed_only(ring, old self)
+  claim if ring is :focus { @plan is :nothing }
 
   if ring is :focus { @plan = :nothing }
   @motors[Int(ring)].calibrate()
@@ -356,6 +363,13 @@ pub fn Rig.tick(edit self) {
 
   // Left alone, a calibration finishes.
   claim every ring: Ring { @motor(ring).has_searched(10, (old self).motor(ring)) }
+
+  // It then leaves the ring where it found it.
+  claim every ring: Ring {
+    if (old self).motor(ring).is_calibrating() and (ring != :focus or old @plan is :nothing) {
+      @motor(ring).home() == (old self).motor(ring).home()
+    }
+  }
 
   // Left alone, a move keeps its goal and counts down to it.
   claim every ring: Ring {
