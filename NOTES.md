@@ -4,12 +4,26 @@
 - **What should focus do while the actor is hidden?** It holds still. Guessing where they have gone
   could pull focus off an actor who has stopped, which the spec forbids. So an actor who keeps
   walking behind someone can go soft until they're seen again.
+- **Should a passer-by restart the wait for an actor who came nearer while hidden, and stopped?**
+  They do, so a busy foreground keeps that actor soft for as long as it lasts, even with 20 ms
+  crossings. Adding up the glimpses would end that, but then a run of brief passers-by at one
+  distance could take focus, against rule 5.
 - **What if someone crosses within 10 mm of the actor?** The rangefinder can't tell that from the
-  actor taking a step, so focus goes to them, by up to 10 mm, until they've gone. It's the one
-  exception to rule 5. Closing it would mean refusing that `cross`, or lagging behind a real step.
-- **How long can the network hold a datagram?** Under 10 seconds, we assume. A copy that comes after
-  its sender has been quiet for longer is carried out, despite rule 7, since it looks just like the
-  first command of a controller that has restarted.
+  actor taking a step, so focus goes to them, by up to 10 mm, until they've gone. At 100 mm and f/2,
+  that's enough to make an actor at 0.7 m soft. It's the one exception to rule 5. Closing it would
+  mean refusing that `cross`, or lagging behind a real step.
+- **Should a brief passer-by who's farther off than focus be ignored too?** They're taken at once,
+  since they look like an actor who has moved away. So they take focus if the actor is off stage, or
+  is behind them and not yet in focus. An actor who then enters nearer has to wait for the delay.
+- **Does anything come at the camera faster than 10 m/s?** We assume not. A car that does isn't
+  followed, and stays soft until it slows down, or has stood for the delay.
+- **How long can the network hold a datagram?** Under 10 seconds, we assume. A copy that comes more
+  than that after its sender's latest numbered command is carried out, despite rule 7, since it
+  looks just like the first command of a controller that has restarted. Polling without a number
+  doesn't prevent that, so a late `mount` could cancel a calibration.
+- **Should a pull keep an even speed, or keep to its schedule?** To its schedule. The ring waits
+  while the slack is taken up, and then hurries to where it should be by then. That's a pause of
+  4 ms on the default lens, but with `slack=1000` it's 100 ms and then a jump.
 - **Can people cross at a slant?** Not on this stage, where they keep their distance. So anyone
   who's coming or going is taken for the actor, unless they stepped in front somewhere that the
   actor couldn't have reached. A real rangefinder, with noise and slanting paths, would need more.
@@ -23,7 +37,7 @@
 3. A mark lands on the same lens position from either direction.
 4. A pull that's accepted takes the time that was set.
 5. An obstruction shorter than the chosen delay never pulls focus off the actor.
-6. No soft moment goes unreported, even if it falls between two replies.
+6. No soft moment goes unreported, even if it falls between two replies, until `take` clears it.
 7. A numbered command that the network repeats or delays isn't carried out twice or out of order.
 
 ## Other rules
@@ -33,12 +47,13 @@
 - A position beyond a stop, or a distance nearer than the lens can focus, is refused. But a followed
   actor who comes too close leaves the ring at its stop, and is flagged soft.
 - A timed move is refused if the motor couldn't make it with all of the slack in its way. The ring
-  turns at an even speed.
+  turns at an even speed, once it has made up for the slack.
 - A new move or pull replaces that motor's last one. Moving, pulling or calibrating focus ends
   following, and so does changing the lens.
 - Focus counts as moving for the whole of `pull FROM TO TIME`, even at the moment that it's at FROM.
   While it's following, it counts as moving until its ring has been still for 100 ms.
-- A mark is refused while focus is moving, or if it contradicts another mark. Using a name again
+- A mark is refused while focus is moving, or if it contradicts another mark. Distances are
+  whole millimeters, so two positions that read the same can't both be marks. Using a name again
   replaces that mark. A name is up to 12 letters, digits, `-` and `_`, and begins with a letter.
 - Beyond the outermost marks, the scale runs to the lens's close focus and to infinity at the stops.
 - A reading within 10 mm of the one a millisecond before is taken to be the same person. So when the
@@ -57,4 +72,5 @@
   ring turns, but does nothing.
 - A datagram that's blank, too long, not ASCII text, or itself a reply gets no answer.
 - A numbered command that's refused uses up its number. A stale one doesn't renew the 10 seconds.
-- A sender's latest number may be forgotten early if 10,000 other senders have numbered commands since.
+- A sender's latest number may be forgotten early if 10,000 other senders have numbered commands
+  since.

@@ -55,7 +55,7 @@ steps from the low end stop. A motor takes up to 10 steps a millisecond.
 | `stop` | Halts every motor, and ends following. |
 | `actor DISTANCE [TIME]` | Places the actor, or has them walk there. `actor none` takes them off. |
 | `cross DISTANCE TIME` | Has someone cross the shot at that distance, for that long. |
-| `take` | Starts a new take, which clears the soft moments. |
+| `take` | Starts a new take, which clears the soft moments, so ask for the old ones first. |
 | `moments` | Adds `moments=FIRST-LAST,…`, the times of the take's latest 40 soft moments. |
 | `status` | Adds the state of the rangefinder, the lens and the motors. |
 
@@ -95,6 +95,7 @@ millisecond does, whatever came before.
 
 **Motors**
 - A calibration that's left alone finishes, and has then measured the travel and the slack exactly.
+  It puts the ring back where it was, even if it's ordered again meanwhile.
 - A calibrated motor never drives against an end stop.
 - Changing the lens leaves every motor uncalibrated, with no marks. An uncalibrated motor stays
   still, and refuses to move, pull, mark or follow, until it's calibrated.
@@ -102,28 +103,33 @@ millisecond does, whatever came before.
 **Marks and pulls**
 - A mark is accepted just when focus is calibrated and still, there's room, and its distance is
   possible and agrees with the other marks. It records where the ring really is, and stays as it is
-  until it's replaced or erased, or the lens is changed.
+  until it's replaced or erased, or the lens is changed. While following, focus is still once its
+  ring has rested for 100 ms.
 - A move or a pull is accepted just when the motor is calibrated, the places exist, and the time is
   enough for the turn and all of the slack.
-- One that's left alone ends with the ring exactly on its position, mark or distance, from either
-  direction, when its time is up and not before. `pull FROM TO TIME` first hurries to FROM, and is
-  exactly there with all of TIME left. Only another order for that motor, `stop` or `mount`
-  disturbs it.
+- One that's left alone ends with the ring exactly on its position or mark, from either direction,
+  when its time is up and not before. `pull FROM TO TIME` first hurries to FROM, and is exactly
+  there with all of TIME left. Only another order for that motor, `stop` or `mount` disturbs it.
 - Marks never contradict each other, and the position for a distance is between the marks around it.
-  Its exact value is only tested.
+  How near the lens then is to that distance is only tested, and depends on the marks. With none,
+  `pull 3000` focuses the default lens at 3.8 m.
 
 **Following.** The *subject* is the distance that's being followed, and a passer-by is *brief* until
 they've been there for the delay.
 - While a followed actor stands still, brief passers-by don't change the subject, unless they cross
   within 10 mm of the actor.
-- However the actor moves, a brief passer-by can only move the subject farther off, and not past the
-  actor, or to within 10 mm of where the rangefinder last read the actor.
-- The ring closes on the subject's position each millisecond, and stays put once it's there. That
-  it's quick enough to keep a walking actor sharp is only tested.
+- However the actor moves, a brief passer-by can move the subject in just two ways. One is to within
+  10 mm of where the actor was last seen. The other is farther off, though never past an actor who's
+  on stage.
+- While the subject is in view, the ring closes on their position each millisecond, and stays put
+  once it's there. That it's quick enough to keep a walking actor sharp is only tested.
+- Starting to follow halts the ring. While the stage is empty or the subject is hidden, it only
+  finishes the turn that it was making.
 - An actor whom the rangefinder reads is followed at once if they're no nearer than the subject. A
   nearer one is followed as soon as they're seen to move, if they've kept to 10 m/s since they were
-  last followed. One who came nearer while hidden and then stands still has to wait for the delay.
-  Picking them up then, and where following starts from, are only tested.
+  last followed. One who came nearer while hidden and then stands still has to be in view for the
+  whole delay without a break. Picking them up then, and the subject that following starts with, are
+  only tested.
 
 **Soft moments**
 - `near` to `far` is exactly the distances that a thin lens blurs by at most 0.025 mm.
