@@ -509,3 +509,75 @@ test "when the actor walks behind a passer-by, focus waits where the two met" {
   pass(edit rig, 1)
   expect rig.subject() == 3500
 }
+
+// Returns a rig with a long lens, whose focus is waiting on `door` at 2,457 mm. `cup` is at 711 mm.
+fn preset_rig() -> Rig {
+  var rig = Rig()
+  tell(edit rig, ["mount focal=100", "calibrate"])
+  pass(edit rig, 2000)
+  set_marks(edit rig, [("cup", 1500), ("door", 4500)])
+  rig
+}
+
+test "someone in the background doesn't take a preset focus, so the actor enters sharp" {
+  var rig = preset_rig()
+  tell(edit rig, ["follow 500", "cross 8000 300"])
+  pass(edit rig, 1000)
+  expect status(edit rig, "subject focus.position") == "2457 4500"
+  tell(edit rig, ["actor 2450"])
+  pass(edit rig, 1000)
+  expect status(edit rig, "subject focus.position soft_ms") == "2450 4497 0"
+}
+
+test "someone in the background of an empty shot is picked up only after the whole delay" {
+  var rig = preset_rig()
+  tell(edit rig, ["follow 500", "cross 8000 499"])
+  pass(edit rig, 1000)
+  expect status(edit rig, "subject focus.position") == "2457 4500"
+  tell(edit rig, ["cross 8000 500"])
+  pass(edit rig, 499)
+  expect status(edit rig, "subject") == "2457"
+  pass(edit rig, 1)
+  expect status(edit rig, "subject") == "8000"
+}
+
+test "someone who's crossing as following starts doesn't take focus, even once they're uncovered" {
+  var rig = preset_rig()
+  tell(edit rig, ["cross 8000 400"])
+  pass(edit rig, 100)
+  tell(edit rig, ["follow 500", "cross 800 100"])
+  pass(edit rig, 1000)
+  expect status(edit rig, "subject focus.position") == "2457 4500"
+}
+
+test "an actor who stands farther off waits too, and their time in view before follow counts" {
+  var rig = preset_rig()
+  tell(edit rig, ["actor 5000"])
+  pass(edit rig, 200)
+  tell(edit rig, ["follow 500"])
+  pass(edit rig, 299)
+  expect status(edit rig, "subject focus.position") == "2457 4500"
+  pass(edit rig, 1)
+  expect status(edit rig, "subject") == "5000"
+}
+
+test "an actor who enters walking is picked up as soon as they're seen to move" {
+  var rig = preset_rig()
+  tell(edit rig, ["follow 500"])
+  pass(edit rig, 1000)
+  tell(edit rig, ["actor 900", "actor 1900 1000"])
+  pass(edit rig, 1)
+  expect status(edit rig, "subject") == "2457"
+  pass(edit rig, 1)
+  expect status(edit rig, "subject") == "902"
+}
+
+test "once the actor has left, a passer-by doesn't take focus, even in the same millisecond" {
+  var rig = following_rig()
+  position = rig.motor(:focus).gear.position
+  tell(edit rig, ["actor none"])
+  pass(edit rig, each(0, 1, 1000))
+  tell(edit rig, ["cross {each(8000, 3005, 3000, 2995)} 499"])
+  pass(edit rig, 1000)
+  expect status(edit rig, "subject focus.position") == "3000 {position}"
+}
