@@ -581,3 +581,75 @@ test "once the actor has left, a passer-by doesn't take focus, even in the same 
   pass(edit rig, 1000)
   expect status(edit rig, "subject focus.position") == "3000 {position}"
 }
+
+type Nudge = Int where -12 <= it <= 12
+type FocusPosition = Int where 0 <= it <= 5900
+
+// Someone who's at or just beside the subject is the likeliest to be taken for it.
+type Spot = by_subject(Nudge) | at(Distance)
+
+fn Spot.distance(self, rig: Rig) -> Int {
+  match self {
+    :by_subject(nudge) => (rig.subject() else panic("it's following")) + nudge
+    :at(distance) => distance
+  }
+}
+
+type Cue = extra(Spot, time: Brief) | follow_again | follow_afresh | quiet(Brief)
+type Cues = List<Cue> where it.size <= 12
+
+test "once the stage has been empty, brief passers-by move neither the subject nor the ring" (
+  preset: FocusPosition,
+  has_actor_left: Bool,
+  cues: Cues,
+) {
+  var rig = preset_rig()
+  tell(edit rig, ["move focus {preset}"])
+  pass(edit rig, 500)
+  tell(edit rig, ["follow 500"])
+  if has_actor_left {
+    tell(edit rig, ["actor {rig.setting().focus}"])
+    pass(edit rig, 600)
+    tell(edit rig, ["actor none"])
+  }
+
+  position = rig.motor(:focus).gear.position
+  for cue in cues + [:quiet(499)] {
+    match cue {
+      :extra(spot, time) =>
+        expect outcome(edit rig, "cross {spot.distance(rig)} {time}") is "ok" | "occupied"
+      :follow_again => tell(edit rig, ["follow 500"])
+      :follow_afresh => tell(edit rig, ["stop", "follow 500"])
+      :quiet(time) => for _ in 0..time {
+        before = rig.subject()
+        rig.tick()
+        expect rig.subject() == before and rig.motor(:focus).gear.position == position
+      }
+    }
+  }
+}
+
+type Delay = Int where 0 <= it <= 40
+type Stride = Int where -10 <= it <= 10  // millimeters in a millisecond
+type Entrance = Int where 500 <= it <= 20_000
+
+test "wherever the actor enters, they're picked up just when they move or the delay is up" (
+  entrance: Entrance,
+  delay: Delay,
+  stands_for: Delay,
+  stride: Stride,
+) {
+  var rig = preset_rig()
+  tell(edit rig, ["follow {delay}", "actor {entrance}"])
+  for ms in 1..=45 {
+    rig.tick()
+    has_moved = stride != 0 and ms > stands_for + 1
+    if has_moved or ms >= delay {
+      expect rig.subject() == rig.stage.actor()
+    } else {
+      expect rig.subject() == 2457 and rig.motor(:focus).gear.position == 4500
+    }
+
+    if ms == stands_for + 1 { tell(edit rig, ["actor {entrance + 44 * stride} 44"]) }
+  }
+}
