@@ -12,9 +12,6 @@
   actor taking a step, so focus goes to them, by up to 10 mm, until they've gone. At 100 mm and f/2,
   that's enough to make an actor at 0.7 m soft. It's the one exception to rule 5. Closing it would
   mean refusing that `cross`, or lagging behind a real step.
-- **Should a brief passer-by who's farther off than focus be ignored too?** They're taken at once,
-  since they look like an actor who has moved away. So they take focus if the actor is off stage, or
-  is behind them and not yet in focus. An actor who then enters nearer has to wait for the delay.
 - **Does anything come at the camera faster than 10 m/s?** We assume not. A car that does isn't
   followed, and stays soft until it slows down, or has stood for the delay.
 - **How long can the network hold a datagram?** Under 10 seconds, we assume. A copy that comes more
@@ -39,6 +36,8 @@
 5. An obstruction shorter than the chosen delay never pulls focus off the actor.
 6. No soft moment goes unreported, even if it falls between two replies, until `take` clears it.
 7. A numbered command that the network repeats or delays isn't carried out twice or out of order.
+8. Once the stage has been empty, no brief passer-by moves focus before the actor enters. Anyone who
+   stays for the delay counts as the actor, since the rangefinder can't tell them apart.
 
 ## Other rules
 - Calibrating again first forgets the old calibration, so that motor touches its stops. The marks
@@ -58,9 +57,10 @@
 - Beyond the outermost marks, the scale runs to the lens's close focus and to infinity at the stops.
 - A reading within 10 mm of the one a millisecond before is taken to be the same person. So when the
   actor walks right through a passer-by and behind them, focus waits where the two met.
-- Following starts from where focus is. Anyone farther away is taken at once, and anyone nearer once
-  they've been in view for the delay. On an empty stage, focus holds. A change to the marks turns
-  the ring only once the subject is in view.
+- Following starts with the subject where the marks suggest that focus is. A change to the marks
+  turns the ring only once someone is being followed and is in view.
+- An `actor none` that empties the stage leaves nobody to follow at once, even if someone enters in
+  the same millisecond.
 - An actor who came nearer while hidden is picked up as soon as they're seen to move, even if they
   walked out in front of the passer-by. One who stands still looks like a second passer-by, and has
   to be in view for the delay. One who jumps nearer in plain view, at over 10 m/s, waits too, until

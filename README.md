@@ -51,13 +51,18 @@ steps from the low end stop. A motor takes up to 10 steps a millisecond.
 | `marks` | Adds `marks=NAME:POSITION:DISTANCE,…` to the reply. |
 | `pull TO [TIME]` | Pulls focus to a mark or a distance. A distance is interpolated between the marks, so more marks make it more exact. |
 | `pull FROM TO TIME` | Hurries to FROM, and then takes TIME to reach TO. |
-| `follow DELAY` | Follows the rangefinder, and ignores anyone who's in front for less than DELAY. |
+| `follow DELAY` | Follows the rangefinder, and ignores anyone who's in front for less than DELAY. Sent while following, it only changes the delay. |
 | `stop` | Halts every motor, and ends following. |
 | `actor DISTANCE [TIME]` | Places the actor, or has them walk there. `actor none` takes them off. |
 | `cross DISTANCE TIME` | Has someone cross the shot at that distance, for that long. |
 | `take` | Starts a new take, which clears the soft moments, so ask for the old ones first. |
 | `moments` | Adds `moments=FIRST-LAST,…`, the times of the take's latest 40 soft moments. |
 | `status` | Adds the state of the rangefinder, the lens and the motors. |
+
+When following starts, and whenever the rangefinder reads nothing, there's nobody to follow. Then
+`subject` stays as it was, and the ring only finishes the turn that it was making, until someone has
+been in view for the delay without a break, or is seen to move. That goes for nearer and farther
+alike, and time in view before `follow` counts.
 
 A command may begin with a number, as in `17 pull door 500`, and then its reply does too. Count
 upward, and if no reply comes, send the same datagram again. A repeat of your latest command gets
@@ -116,20 +121,25 @@ millisecond does, whatever came before.
 
 **Following.** The *subject* is the distance that's being followed, and a passer-by is *brief* until
 they've been there for the delay.
+- There's nobody to follow when following starts, and whenever the stage is empty. The subject then
+  stays as it was until someone is picked up, which is just when they're seen to move or have been
+  in view for the delay. Counting that time in full is only tested.
+- Once the stage has been empty, brief passers-by aren't picked up before the actor is seen, unless
+  someone else has stayed for the delay.
 - While a followed actor stands still, brief passers-by don't change the subject, unless they cross
   within 10 mm of the actor.
 - However the actor moves, a brief passer-by can move the subject in just two ways. One is to within
   10 mm of where the actor was last seen. The other is farther off, though never past an actor who's
   on stage.
-- While the subject is in view, the ring closes on their position each millisecond, and stays put
-  once it's there. That it's quick enough to keep a walking actor sharp is only tested.
-- Starting to follow halts the ring. While the stage is empty or the subject is hidden, it only
-  finishes the turn that it was making.
-- An actor whom the rangefinder reads is followed at once if they're no nearer than the subject. A
-  nearer one is followed as soon as they're seen to move, if they've kept to 10 m/s since they were
-  last followed. One who came nearer while hidden and then stands still has to be in view for the
-  whole delay without a break. Picking them up then, and the subject that following starts with, are
-  only tested.
+- While someone who's followed is in view, the ring closes on their position each millisecond, and
+  stays put once it's there. That it's quick enough to keep a walking actor sharp is only tested.
+- Starting to follow halts the ring. While there's nobody to follow or the subject is hidden, it
+  only finishes the turn that it was making.
+- While someone is being followed, an actor whom the rangefinder reads is followed at once if
+  they're no nearer than the subject. A nearer one is followed as soon as they're seen to move, if
+  they've kept to 10 m/s since they were last followed. One who came nearer while hidden and then
+  stands still has to be in view for the whole delay without a break. Picking them up then, and the
+  subject that following starts with, are only tested.
 
 **Soft moments**
 - `near` to `far` is exactly the distances that a thin lens blurs by at most 0.025 mm.

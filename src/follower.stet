@@ -29,15 +29,26 @@ pub data Follower {
   subject: Distance,  // the distance to focus on
   reach: Distance,    // the nearest that the subject could have got to, since they were last seen
   delay: Millis,
+
+  // Until someone is picked up, `subject` is only where focus was left.
+  has_someone: Bool = false,
 } where reach <= subject
 
+// Starts with nobody to follow.
 pub fn Follower.new(subject: Distance, delay: Millis) -> Follower {
   Follower { subject, reach: subject, delay }
 }
 
 pub fn Follower.see(edit self, sighting: Sighting) {
-  // Anyone who's no nearer is followed at once, and so is anyone who has stayed for the delay.
-  claim if sighting.distance >= old @subject or sighting.seen_for >= @delay {
+  // With nobody to follow, it waits for someone to move or stay for the delay, nearer or farther.
+  claim @has_someone == (old @has_someone or sighting.has_moved or sighting.seen_for >= @delay)
+  claim if not old @has_someone {
+    @subject == if @has_someone { sighting.distance } else { old @subject }
+  }
+
+  // From then on, anyone who's no nearer is followed at once, and so is anyone who has stayed for
+  // the delay.
+  claim if (old @has_someone and sighting.distance >= old @subject) or sighting.seen_for >= @delay {
     @subject == sighting.distance
   }
 
@@ -47,10 +58,15 @@ pub fn Follower.see(edit self, sighting: Sighting) {
   }
 
   @reach = max(@reach - max_stride, 1)
-  if @is_subject(sighting) { self = Follower(sighting.distance, @delay) }
+  if @is_subject(sighting) {
+    self = Follower { ..Follower(sighting.distance, @delay), has_someone: true }
+  }
 }
 
 fn Follower.is_subject(self, sighting: Sighting) -> Bool {
+  // With nobody to follow, a distance says nothing about who this is.
+  if not @has_someone { return sighting.has_moved or sighting.seen_for >= @delay }
+
   // Only something nearer can be in the way. Any leeway here would let a crowd draw focus toward
   // the camera, a little for each person.
   if sighting.distance >= @subject { return true }

@@ -1,6 +1,7 @@
 // Returns the subject after each reading, for a follower that starts on an actor at 3 m.
 fn subjects(delay: Millis, readings: [Distance]) -> List<Int> {
-  var follower = Follower(3000, delay), sighting = Sighting { distance: 3000 }
+  var follower = Follower { ..Follower(3000, delay), has_someone: true }
+  var sighting = Sighting { distance: 3000 }
   var result = List<Int>()
   for reading in readings {
     sighting = next_sighting(sighting, reading)

@@ -20,6 +20,11 @@ type Plan =
   | then_pull(to: Steps, duration: Millis)  // It's on its way to the start of a pull.
   | follow(Follower)
 
+// Leaves nobody to follow. The subject's distance stays as it was.
+fn Plan.lose_subject(edit self) {
+  if edit self is :follow(follower) { follower.has_someone = false }
+}
+
 pub type Rig {
   pub readonly time: Int = 0,  // milliseconds since the start
   pub readonly lens: Lens,
@@ -31,9 +36,9 @@ pub type Rig {
   sighting: Sighting? = none,  // who the rangefinder sees, whether or not focus is following it
   pub readonly soft_log: SoftLog = SoftLog(),
 
-  // Where the actor was when the rangefinder last read them. It's for the claims, and the
-  // controller mustn't look. A ProofOnly would see to that, but then tests couldn't compare two
-  // rigs.
+  // Where the actor was when the rangefinder last read them, or none if the stage has been empty
+  // since. It's for the claims, and the controller mustn't look. A ProofOnly would see to that, but
+  // then tests couldn't compare two rigs.
   last_seen: Distance? = none,
 }
   // Every motor is geared to the lens that's mounted now.
@@ -59,6 +64,11 @@ pub type Rig {
       passer.distance == seen.distance
         and (seen.seen_for <= passer.crossing.elapsed() or is_beside(@last_seen, seen.distance))
     }
+  }
+
+  // On an empty stage there's nobody to follow, and nobody to take the next person for.
+  claim if @stage.range() is none {
+    not @has_someone() and @sighting is none and @last_seen is none
   }
 
   // A calibrated motor never drives against an end stop.
@@ -93,13 +103,15 @@ pub type Rig {
     stop,
     tick,
     steer_focus,
+    place_actor,
   ] { @motors == old @motors and @plan == old @plan }
 
   // Nothing else shifts a mark, drops a soft moment, or feeds the follower a reading.
   claim every method except [mount, mark, unmark] { identical(@scale, old @scale) }
   claim every method except [tick, start_take] { @soft_log == old @soft_log }
-  claim every method except [tick] {
-    @time == old @time and @sighting == old @sighting and @last_seen == old @last_seen
+  claim every method except [tick] { @time == old @time }
+  claim every method except [tick, place_actor] {
+    @sighting == old @sighting and @last_seen == old @last_seen
   }
 
 // Whether the motors other than this one have been left to carry on as they were.
@@ -231,7 +243,11 @@ pub fn Rig.follow(edit self, delay: Millis) fails Refusal {
   claim if succeeds {
     @plan is :follow(now)
       and now.delay == delay
-      and if old @plan is :follow(was) { now.subject == was.subject and now.reach == was.reach }
+      and if old @plan is :follow(was) {
+        now == Follower { ..was, delay }
+      } else {
+        not now.has_someone
+      }
   }
 
   // The ring waits just where it is for someone to follow, unless it's following already.
@@ -255,6 +271,8 @@ pub fn Rig.follow(edit self, delay: Millis) fails Refusal {
 pub fn Rig.subject(self) -> Distance? {
   if @plan is :follow(follower) { follower.subject } else { none }
 }
+
+spec fn Rig.has_someone(self) -> Bool { @plan is :follow(follower) and follower.has_someone }
 
 // Focus can count as moving while its motor is still for a moment: between the two legs of a pull,
 // or between the steps that follow a walk.
@@ -347,7 +365,28 @@ pub fn Rig.stop(edit self) {
   for edit each in @motors { each.stop() }
 }
 
-pub fn Rig.place_actor(edit self, distance: Distance?) { @stage.place_actor(distance) }
+pub fn Rig.place_actor(edit self, distance: Distance?) {
+  // It disturbs nothing, except that emptying the stage leaves nobody to follow.
+  claim @motors == old @motors
+  claim if @stage.range() is none and old @plan is :follow(was) {
+    @plan == :follow(Follower { ..was, has_someone: false })
+  } else {
+    @plan == old @plan
+  }
+
+  claim if @stage.range() is not none {
+    @sighting == old @sighting and @last_seen == old @last_seen
+  }
+
+  @stage.place_actor(distance)
+
+  // This can't wait for the next tick, since someone may have begun to cross by then.
+  if @stage.range() is none {
+    @sighting = none
+    @last_seen = none
+    @plan.lose_subject()
+  }
+}
 
 pub fn Rig.walk_actor(edit self, to: Distance, duration: Millis) fails Refusal {
   @stage.walk_actor(to, duration)
@@ -432,28 +471,45 @@ pub fn Rig.tick(edit self) {
     @subject() == was.subject and @last_seen == was.subject
   }
 
+  // With nobody to follow, the subject stays as it was.
+  claim if not @has_someone() { @subject() == (old self).subject() }
+
+  // Once the stage has been empty, no brief passer-by is picked up before the actor is seen.
+  claim if old @plan is :follow(was)
+      and not was.has_someone
+      and @last_seen is none
+      and is_only_briefly_blocked(@stage, was.delay) {
+    not @has_someone()
+  }
+
   // While the subject is in view, the ring closes on their position, and then stays put.
-  claim if @subject() is some(subject) and @stage.range() == subject {
+  claim if @has_someone() and @subject() is some(subject) and @stage.range() == subject {
     @motor(:focus).state is :calibrated(_, move)
       and move.goal == @scale.position_for(subject)
       and @motor(:focus).gear.has_closed_on(move.goal, (old self).motor(:focus).gear)
   }
 
-  // While the stage is empty or the subject is hidden, nothing gives the ring anywhere new to go.
+  // With nobody to follow, or the subject hidden, nothing gives the ring anywhere new to go.
   claim if @subject() is some(subject)
-      and @stage.range() != subject
+      and (not @has_someone() or @stage.range() != subject)
       and (old self).motor(:focus).state is :calibrated(_, was) {
     is_heading_for(@motor(:focus), was.goal, max(was.ramp.time_left - 1, 0))
       and @motor(:focus).gear.has_kept_course(was.goal, (old self).motor(:focus).gear)
   }
 
-  // An actor in view is followed at once if they're no nearer than the subject, or if they've just
-  // been seen to move and are within the follower's reach.
+  // While someone is being followed, an actor in view is followed at once if they're no nearer than
+  // the subject, or if they've just been seen to move and are within the follower's reach. With
+  // nobody to follow, it's enough that they move.
   claim if old @plan is :follow(was) and @stage.actor() is some(actor) and @stage.range() == actor {
-    if actor >= was.subject or (has_stepped(old @sighting, actor) and actor >= was.reach - 10) {
-      @subject() == actor
+    if (was.has_someone and actor >= was.subject)
+        or (has_stepped(old @sighting, actor)
+          and (not was.has_someone or actor >= was.reach - 10)) {
+      @has_someone() and @subject() == actor
     }
   }
+
+  // Only an empty stage leaves nobody to follow.
+  claim if (old self).has_someone() and @stage.range() is not none { @has_someone() }
 
   // Once they've been followed, an actor who keeps to 10 m/s never leaves that reach.
   claim if old @plan is :follow(was) {
@@ -473,6 +529,7 @@ pub fn Rig.tick(edit self) {
   reading = @stage.range()
   if reading == @stage.actor() { @last_seen = reading }
   @sighting = reading.map(distance => next_sighting(@sighting, distance))
+  if reading is none { @plan.lose_subject() }
   @steer_focus()
   before = @motor(:focus).gear.position
   for edit each in @motors { each.tick() }
@@ -503,7 +560,7 @@ fn Rig.steer_focus(edit self) {
 
   claim @changed_only(:focus, old self) and @motor(:focus).gear == (old self).motor(:focus).gear
   claim if @plan is :follow(follower) {
-    if @sighting?.distance == follower.subject {
+    if follower.has_someone and @sighting?.distance == follower.subject {
       @motor(:focus).state is :calibrated(_, move)
         and move.goal == @scale.position_for(follower.subject)
         and move.is_hurried(@motor(:focus).gear)
@@ -523,9 +580,9 @@ fn Rig.steer_focus(edit self) {
       next.see(seen)
       @plan = :follow(next)
 
-      // Only a reading of the subject turns the ring. Before the first one, the subject is just an
-      // estimate, whose position may not be quite where the ring is.
-      if seen.distance == next.subject {
+      // Only a reading of someone who's followed turns the ring. Before the first one, the subject
+      // is just an estimate, whose position may not be quite where the ring is.
+      if next.has_someone and seen.distance == next.subject {
         @motors[Int(Ring.focus)].move_to(@scale.position_for(next.subject))
       }
     }
