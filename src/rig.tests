@@ -653,3 +653,20 @@ test "wherever the actor enters, they're picked up just when they move or the de
     if ms == stands_for + 1 { tell(edit rig, ["actor {entrance + 44 * stride} 44"]) }
   }
 }
+
+test "nobody can cross right beside the actor, and those who just clear them don't take focus" {
+  var rig = preset_rig()
+  tell(edit rig, ["pull cup"])
+  pass(edit rig, 700)
+  tell(edit rig, ["actor 711", "follow 500"])
+  pass(edit rig, 1000)
+  for distance in [702, 612, 810] {
+    expect outcome(edit rig, "cross {distance} 400") == "occupied"
+  }
+
+  tell(edit rig, ["cross 611 400", "cross 811 400"])
+  for _ in 0..1000 {
+    rig.tick()
+    expect status(edit rig, "focus.position soft_ms") == "1500 0"
+  }
+}

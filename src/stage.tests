@@ -32,3 +32,25 @@ test "two people can't cross in the same place, and a crowd has a limit" {
   for i in 1..max_passers { tell(edit rig, ["cross {2000 + i * body_depth} 100"]) }
   expect outcome(edit rig, "cross 1000 100") == "too_many_people"
 }
+
+test "nobody can cross where the actor is now, even if they're hidden and not followed" {
+  var rig = Rig()
+  tell(edit rig, ["actor 4000", "actor 2000 1000", "cross 1000 900"])
+  pass(edit rig, 500)
+  expect outcome(edit rig, "cross {each(2901, 3000, 3099)} 100") == "occupied"
+  tell(edit rig, ["cross 2900 100", "cross 3100 100", "cross 4000 100", "cross 2000 100"])
+}
+
+test "the actor may be placed or walk where someone is crossing" {
+  var rig = Rig()
+  tell(edit rig, ["cross 2000 900", "cross 3000 900", "actor 2000", "actor 3000 100"])
+  pass(edit rig, 100)
+  expect status(edit rig, "actor") == "3000"
+}
+
+test "a full stage is the refusal to give first" {
+  var rig = Rig()
+  tell(edit rig, ["actor 1000"])
+  for i in 0..max_passers { tell(edit rig, ["cross {2000 + i * body_depth} 100"]) }
+  expect outcome(edit rig, "cross {each(1000, 2000)} 100") == "too_many_people"
+}
