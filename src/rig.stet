@@ -114,6 +114,13 @@ pub type Rig {
     @sighting == old @sighting and @last_seen == old @last_seen
   }
 
+  // Once focus has the actor, no command lets a passer-by in where they'd be taken for them.
+  claim every method except [tick, steer_focus] {
+    if (old self).has_actor() and @has_someone() and @stage.actor() == (old @stage).actor() {
+      @has_actor()
+    }
+  }
+
 // Whether the motors other than this one have been left to carry on as they were.
 spec fn Rig.changed_only(self, changed: Ring, before: Rig) -> Bool {
   (changed == :focus or @plan == before.plan)
@@ -273,6 +280,16 @@ pub fn Rig.subject(self) -> Distance? {
 }
 
 spec fn Rig.has_someone(self) -> Bool { @plan is :follow(follower) and follower.has_someone }
+
+// Whether the actor is being followed just where they are, with nobody close enough in front to be
+// taken for them.
+spec fn Rig.has_actor(self) -> Bool {
+  @has_someone()
+    and @stage.actor() is some(actor)
+    and @subject() == actor
+    and @last_seen == actor
+    and every passer in @stage.passers { passer.distance >= actor or passer.distance < actor - 10 }
+}
 
 // Focus can count as moving while its motor is still for a moment: between the two legs of a pull,
 // or between the steps that follow a walk.
@@ -461,8 +478,21 @@ pub fn Rig.tick(edit self) {
         or is_beside(@last_seen, now))
   }
 
-  // While an actor who is being followed stands still, the subject doesn't change at all, unless
-  // someone crosses within 10 mm of them.
+  // Focus has the actor once it follows a reading of them, and while they stand still, no brief
+  // passer-by takes it, at any distance.
+  claim if @has_someone() and @subject() == @stage.actor() and @stage.range() == @stage.actor() {
+    @has_actor()
+  }
+
+  claim if (old self).has_actor()
+      and old @plan is :follow(was)
+      and is_only_briefly_blocked(@stage, was.delay)
+      and @stage.actor() == was.subject {
+    @has_actor()
+  }
+
+  // The subject holds for an actor who went away unseen and is back in the same place too, unless
+  // that's within 10 mm behind a passer-by.
   claim if old @plan is :follow(was)
       and is_only_briefly_blocked(@stage, was.delay)
       and @stage.actor() == was.subject

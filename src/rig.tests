@@ -670,3 +670,26 @@ test "nobody can cross right beside the actor, and those who just clear them don
     expect status(edit rig, "focus.position soft_ms") == "1500 0"
   }
 }
+
+type Near = Int where -120 <= it <= 120
+data Crossing { from_actor: Near?, time: Brief, then_waits: Brief }
+type Crossings = List<Crossing> where it.size <= 12
+
+// A passer-by who isn't near the actor is well in front, and hides them.
+test "while a followed actor stands still, brief passers-by don't turn the ring, however near" (
+  actor: Entrance,
+  crossings: Crossings,
+) {
+  var rig = preset_rig()
+  tell(edit rig, ["actor {actor}", "follow 500"])
+  pass(edit rig, 1000)
+  position = rig.motor(:focus).gear.position
+  for Crossing { from_actor, time, then_waits } in crossings {
+    distance = actor + (from_actor else -400)
+    expect outcome(edit rig, "cross {distance} {time}") is "ok" | "occupied"
+    for _ in 0..=then_waits {
+      rig.tick()
+      expect rig.subject() == actor and rig.motor(:focus).gear.position == position
+    }
+  }
+}
