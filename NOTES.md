@@ -8,10 +8,6 @@
   They do, so a busy foreground keeps that actor soft for as long as it lasts, even with 20 ms
   crossings. Adding up the glimpses would end that, but then a run of brief passers-by at one
   distance could take focus, against rule 5.
-- **What if someone crosses within 10 mm of the actor?** The rangefinder can't tell that from the
-  actor taking a step, so focus goes to them, by up to 10 mm, until they've gone. At 100 mm and f/2,
-  that's enough to make an actor at 0.7 m soft. It's the one exception to rule 5. Closing it would
-  mean refusing that `cross`, or lagging behind a real step.
 - **Does anything come at the camera faster than 10 m/s?** We assume not. A car that does isn't
   followed, and stays soft until it slows down, or has stood for the delay.
 - **How long can the network hold a datagram?** Under 10 seconds, we assume. A copy that comes more
@@ -33,7 +29,8 @@
 2. Changing the lens cancels the calibration, and no move is accepted until it's done again.
 3. A mark lands on the same lens position from either direction.
 4. A pull that's accepted takes the time that was set.
-5. An obstruction shorter than the chosen delay never pulls focus off the actor.
+5. An obstruction shorter than the chosen delay never pulls focus off the actor. While a followed
+   actor stands still, no brief passer-by moves focus, at any distance.
 6. No soft moment goes unreported, even if it falls between two replies, until `take` clears it.
 7. A numbered command that the network repeats or delays isn't carried out twice or out of order.
 8. Once the stage has been empty, no brief passer-by moves focus before the actor enters. Anyone who
@@ -65,7 +62,8 @@
   walked out in front of the passer-by. One who stands still looks like a second passer-by, and has
   to be in view for the delay. One who jumps nearer in plain view, at over 10 m/s, waits too, until
   they're seen to move somewhere that they could have reached at that speed.
-- Two people can't cross within 100 mm of each other at once, and at most 1,000 can be crossing.
+- At most 1,000 people can be crossing. A `cross` beyond that is `too_many_people`, even if its place
+  is occupied too.
 - An actor is sharp or soft even while hidden. An empty stage is never soft.
 - Changing the lens leaves the stage and the take's soft moments alone.
 - All three rings have the same travel, of up to 100,000 steps, and the same slack. A prime's zoom

@@ -54,7 +54,7 @@ steps from the low end stop. A motor takes up to 10 steps a millisecond.
 | `follow DELAY` | Follows the rangefinder, and ignores anyone who's in front for less than DELAY. Sent while following, it only changes the delay. |
 | `stop` | Halts every motor, and ends following. |
 | `actor DISTANCE [TIME]` | Places the actor, or has them walk there. `actor none` takes them off. |
-| `cross DISTANCE TIME` | Has someone cross the shot at that distance, for that long. |
+| `cross DISTANCE TIME` | Has someone cross the shot at that distance, for that long. It's refused as `occupied` less than 100 mm from another passer-by, or from where the actor is now. The actor may still walk or be placed anywhere. |
 | `take` | Starts a new take, which clears the soft moments, so ask for the old ones first. |
 | `moments` | Adds `moments=FIRST-LAST,…`, the times of the take's latest 40 soft moments. |
 | `status` | Adds the state of the rangefinder, the lens and the motors. |
@@ -126,8 +126,9 @@ they've been there for the delay.
   in view for the delay. Counting that time in full is only tested.
 - Once the stage has been empty, brief passers-by aren't picked up before the actor is seen, unless
   someone else has stayed for the delay.
-- While a followed actor stands still, brief passers-by don't change the subject, unless they cross
-  within 10 mm of the actor.
+- Once focus has followed the actor to where they are, and for as long as they stand still, brief
+  passers-by don't change the subject, at any distance.
+- A `cross` is accepted just when there's room, and nobody is less than 100 mm from it.
 - However the actor moves, a brief passer-by can move the subject in just two ways. One is to within
   10 mm of where the actor was last seen. The other is farther off, though never past an actor who's
   on stage.

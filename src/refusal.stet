@@ -17,6 +17,6 @@ pub table Refusal  | message: Str {
   conflicting_mark | "a mark higher on the ring has to be farther away, and one position has one distance"
   too_many_marks   | "there's no room for another mark"
   no_actor         | "the actor has to be placed before they can walk"
-  occupied         | "someone is already crossing there"
+  occupied         | "the actor or a passer-by is less than 100 mm from there"
   too_many_people  | "there's no room for another person"
 }

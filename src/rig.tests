@@ -339,11 +339,12 @@ test "an obstruction 1 ms short of the delay doesn't move the ring, and one that
   expect rig.subject() == 3000 and rig.motor(:focus).gear.position == position
 }
 
-// The first of them can't be told from the actor taking a step.
+// The actor has to make way for each, and be put back. The first of them then can't be told from
+// the actor taking a step.
 test "a crowd can't draw focus toward the camera 10 mm at a time" {
   var rig = following_rig()
   for i in 1..=100 {
-    tell(edit rig, ["cross {3000 - 10 * i} 2"])
+    tell(edit rig, ["actor 9000", "cross {3000 - 10 * i} 2", "actor 3000"])
     pass(edit rig, 1)
     tell(edit rig, ["cross 600 2"])
     pass(edit rig, 2)

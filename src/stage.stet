@@ -5,7 +5,7 @@ import ./refusal { Refusal }
 
 const max_passers = 1000
 
-// Two people can't cross nearer to each other than this many millimeters.
+// Nobody can begin to cross nearer than this many millimeters to another passer-by or the actor.
 const body_depth = 100
 
 type Walk { from: Distance, to: Distance, ramp: Ramp }
@@ -49,13 +49,21 @@ pub fn Stage.walk_actor(edit self, to: Distance, duration: Millis) fails Refusal
 }
 
 pub fn Stage.cross(edit self, distance: Distance, duration: Millis) fails Refusal {
+  claim succeeds == ((old @passers).size < 1000 and (old self).is_clear_at(distance))
   claim if succeeds {
     @passers == old @passers + [Passer { distance, crossing: Ramp(duration) }]
   }
 
   if @passers.size >= max_passers { fail :too_many_people }
   if @passers.any(passer => (passer.distance - distance).abs() < body_depth) { fail :occupied }
+  if @actor() is some(actor) and (actor - distance).abs() < body_depth { fail :occupied }
   @passers.push(Passer { distance, crossing: Ramp(duration) })
+}
+
+// Whether everyone on stage is at least 100 mm from this distance.
+spec fn Stage.is_clear_at(self, distance: Distance) -> Bool {
+  (if @actor() is some(actor) { (actor - distance).abs() >= 100 } else { true })
+    and every passer in @passers { (passer.distance - distance).abs() >= 100 }
 }
 
 // Lets one millisecond pass. Someone who crosses for n ms is there after each of the next n ticks.
