@@ -35,6 +35,7 @@
 7. A numbered command that the network repeats or delays isn't carried out twice or out of order.
 8. Once the stage has been empty, no brief passer-by moves focus before the actor enters. Anyone who
    stays for the delay counts as the actor, since the rangefinder can't tell them apart.
+9. After `stop`, no ring turns until it gets another order.
 
 ## Other rules
 - Calibrating again first forgets the old calibration, so that motor touches its stops. The marks

@@ -104,6 +104,7 @@ millisecond does, whatever came before.
 - A calibrated motor never drives against an end stop.
 - Changing the lens leaves every motor uncalibrated, with no marks. An uncalibrated motor stays
   still, and refuses to move, pull, mark or follow, until it's calibrated.
+- `stop` halts every motor where it is, and no ring then turns until it gets another order.
 
 **Marks and pulls**
 - A mark is accepted just when focus is calibrated and still, there's room, and its distance is

@@ -153,6 +153,7 @@ pub fn Motor.tick(edit self) {
   claim @has_searched(10, old self)
   claim if (old self).is_calibrating() { @home() == (old self).home() }
   claim if old @state is :uncalibrated { self == old self }
+  claim if not (old self).is_moving() { @gear == old @gear }
   claim if old @state is :calibrated(_, was) { @gear.has_kept_course(was.goal, old @gear) }
 
   // A hurried move makes headway at once, so one that's renewed each millisecond gets there too.

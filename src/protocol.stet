@@ -1,5 +1,6 @@
 // Turns a datagram into a change to the rig and a reply.
 import ./command
+import ./lens { Ring }
 import ./refusal { Refusal }
 import ./reply
 import ./rig { Rig }
@@ -73,6 +74,9 @@ pub fn answer_command(edit rig: Rig, words: [Str]) -> Text {
 
 fn run(edit rig: Rig, asked: command.Command) -> Text fails Refusal {
   claim if fails { identical(rig, old rig) }
+  claim if asked is :stop {
+    succeeds and every ring: Ring { rig.is_halted(ring) }
+  }
 
   match asked {
     :status => return reply.status(rig)

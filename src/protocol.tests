@@ -1,5 +1,5 @@
 import ./helpers { outcome, pass, tell }
-import ./lens { Lens, Ring }
+import ./lens { Lens }
 import ./optics { Distance }
 
 type Few = Int where 0 <= it <= 3
@@ -50,6 +50,23 @@ test "in any session, a refusal changes nothing and a calibrated motor never sta
       if ordered.motor(ring).reckoning() is none { continue }
       expect rig.motor(ring).gear.stalls == ordered.motor(ring).gear.stalls
     }
+  }
+}
+
+test "whatever a session has set going, no ring turns after stop" (orders: List<(Order, Few)>) {
+  var rig = Rig()
+  tell(edit rig, ["mount travel=150 slack=25", "calibrate"])
+  pass(edit rig, 100)
+  for (order, pause) in orders {
+    _ = outcome(edit rig, order.line())
+    pass(edit rig, pause)
+  }
+
+  gears = Ring.all.map(ring => rig.motor(ring).gear)
+  tell(edit rig, ["stop", "actor 600", "actor 900 200"])
+  for _ in 0..200 {
+    rig.tick()
+    expect Ring.all.map(ring => rig.motor(ring).gear) == gears
   }
 }
 

@@ -92,6 +92,15 @@ pub type Rig {
     }
   }
 
+  // A ring that's halted doesn't turn until the motors get an order.
+  claim every method except [mount, calibrate, move, pull, pull_between, follow] {
+    every ring: Ring {
+      if (old self).is_halted(ring) {
+        @is_halted(ring) and @motor(ring).gear == (old self).motor(ring).gear
+      }
+    }
+  }
+
   // Only an order for the motors disturbs a move, a pull or following.
   claim every method except [
     mount,
@@ -377,7 +386,16 @@ pub fn Rig.estimated_focus(self) -> Distance? {
   @scale.distance_at((try @motor(:focus).reckoning()).position)
 }
 
+// Whether a ring's motor has nothing left to do, and nothing is about to give it more.
+pub spec fn Rig.is_halted(self, ring: Ring) -> Bool {
+  not @motor(ring).is_moving() and (ring != :focus or @plan is :nothing)
+}
+
 pub fn Rig.stop(edit self) {
+  claim every ring: Ring {
+    @is_halted(ring) and @motor(ring).gear == (old self).motor(ring).gear
+  }
+
   @plan = :nothing
   for edit each in @motors { each.stop() }
 }
@@ -579,6 +597,12 @@ spec fn is_only_briefly_blocked(stage: Stage, delay: Millis) -> Bool {
   }
 }
 
+spec fn after_seeing(follower: Follower, sighting: Sighting?) -> Follower {
+  var next = follower
+  if sighting is some(seen) { next.see(seen) }
+  next
+}
+
 fn Rig.steer_focus(edit self) {
   claim if old @plan is :then_pull(to, duration) {
     if (old self).motor(:focus).is_moving() {
@@ -589,6 +613,7 @@ fn Rig.steer_focus(edit self) {
   }
 
   claim @changed_only(:focus, old self) and @motor(:focus).gear == (old self).motor(:focus).gear
+  claim if old @plan is :follow(was) { @plan == :follow(after_seeing(was, @sighting)) }
   claim if @plan is :follow(follower) {
     if follower.has_someone and @sighting?.distance == follower.subject {
       @motor(:focus).state is :calibrated(_, move)

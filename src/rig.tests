@@ -694,3 +694,13 @@ test "while a followed actor stands still, brief passers-by don't turn the ring,
     }
   }
 }
+
+test "stop halts all three motors at once, and they stay there" {
+  var rig = preset_rig()
+  tell(edit rig, ["move iris 3000 1000", "move zoom 3000 1000", "pull cup 1000"])
+  pass(edit rig, 500)
+  tell(edit rig, ["stop"])
+  pass(edit rig, each(0, 2000))
+  expect status(edit rig, "focus.state iris.state zoom.state") == "ready ready ready"
+  expect status(edit rig, "focus.position iris.position zoom.position") == "3000 1500 1500"
+}
