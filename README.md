@@ -156,9 +156,9 @@ they've been there for the delay.
 - A refusal leaves the rig as it was.
 
 Also only tested: the socket and the clock, reading a datagram as a number and a command, calling
-the right part of the rig for it, wording replies, the even speed of a pull, and the path of the
-actor's walk. The lens's curves use floats, and their range is checked at run time. test/shoot.py
-runs the built server in real time.
+the right part of the rig for any but `move` and `stop`, wording replies, the even speed of a pull,
+and the path of the actor's walk. The lens's curves use floats, and their range is checked at run
+time. test/shoot.py runs the built server in real time.
 
 ## The code
 

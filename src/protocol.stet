@@ -3,7 +3,7 @@ import ./command
 import ./lens { Ring }
 import ./refusal { Refusal }
 import ./reply
-import ./rig { Rig }
+import ./rig { Rig, is_heading_for }
 import ./senders { Exchange, Senders }
 
 // Returns the reply, or none for a datagram that shouldn't get one.
@@ -76,6 +76,11 @@ fn run(edit rig: Rig, asked: command.Command) -> Text fails Refusal {
   claim if fails { identical(rig, old rig) }
   claim if asked is :stop {
     succeeds and every ring: Ring { rig.is_halted(ring) }
+  }
+
+  // A timed move takes its time, on every ring.
+  claim if succeeds and asked is :move(ring, position, duration) {
+    is_heading_for(rig.motor(ring), position, duration)
   }
 
   match asked {

@@ -341,7 +341,7 @@ spec fn is_long_enough(duration: Millis?, lens: Lens, from: Int, to: Int) -> Boo
 }
 
 // Whether a motor will get to `position` after just that time, or with none, as soon as it can.
-spec fn is_heading_for(driven: Motor, position: Int, duration: Millis?) -> Bool {
+pub spec fn is_heading_for(driven: Motor, position: Int, duration: Millis?) -> Bool {
   driven.state is :calibrated(_, move)
     and move.goal == position
     and move.ramp.time_left == (duration else driven.gear.steps_to(position).ceil_div(10))

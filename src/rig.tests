@@ -704,3 +704,13 @@ test "stop halts all three motors at once, and they stay there" {
   expect status(edit rig, "focus.state iris.state zoom.state") == "ready ready ready"
   expect status(edit rig, "focus.position iris.position zoom.position") == "3000 1500 1500"
 }
+
+test "a timed move takes its time on the iris and the zoom" {
+  var rig = preset_rig()
+  tell(edit rig, ["move iris 3000 1000", "move zoom 3000 1000"])
+  fields = "iris.state iris.position zoom.state zoom.position"
+  pass(edit rig, 999)
+  expect status(edit rig, fields) == "moving 2997 moving 2997"
+  pass(edit rig, 1)
+  expect status(edit rig, fields) == "ready 3000 ready 3000"
+}
