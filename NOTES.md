@@ -1,28 +1,7 @@
 # Notes
 
 ## Open questions about the spec
-- **What should focus do while the actor is hidden?** It holds still. Guessing where they have gone
-  could pull focus off an actor who has stopped, which the spec forbids. So an actor who keeps
-  walking behind someone can go soft until they're seen again.
-- **Should a passer-by restart the wait for an actor who came nearer while hidden, and stopped?**
-  They do, so a busy foreground keeps that actor soft for as long as it lasts, even with 20 ms
-  crossings. Adding up the glimpses would end that, but then a run of brief passers-by at one
-  distance could take focus, against rule 5.
-- **Does anything come at the camera faster than 10 m/s?** We assume not. A car that does isn't
-  followed, and stays soft until it slows down, or has stood for the delay.
-- **How long can the network hold a datagram?** Under 10 seconds, we assume. A copy that comes more
-  than that after its sender's latest numbered command is carried out, despite rule 7, since it
-  looks just like the first command of a controller that has restarted. Polling without a number
-  doesn't prevent that, so a late `mount` could cancel a calibration.
-- **Should a pull keep an even speed, or keep to its schedule?** To its schedule. The ring waits
-  while the slack is taken up, and then hurries to where it should be by then. That's a pause of
-  4 ms on the default lens, but with `slack=1000` it's 100 ms and then a jump.
-- **Can people cross at a slant?** Not on this stage, where they keep their distance. So anyone
-  who's coming or going is taken for the actor, unless they stepped in front somewhere that the
-  actor couldn't have reached. A real rangefinder, with noise and slanting paths, would need more.
-- **Is the rangefinder simulated too?** Yes. Commands place an actor and send people across, and the
-  rangefinder reads whoever is nearest. That way the server knows when the actor is really soft.
-- **Which motors make up the set?** Focus, iris and zoom. Only focus has marks.
+None.
 
 ## Rules that must always hold
 1. A calibrated motor never drives past its end stops.
@@ -33,6 +12,8 @@
    actor stands still, no brief passer-by moves focus, at any distance.
 6. No soft moment goes unreported, even if it falls between two replies, until `take` clears it.
 7. A numbered command that the network repeats or delays isn't carried out twice or out of order.
+   That holds only for its 10 seconds, which run from when its sender's latest numbered command
+   last arrived.
 8. Once the stage has been empty, no brief passer-by moves focus before the actor enters. Anyone who
    stays for the delay counts as the actor, since the rangefinder can't tell them apart.
 9. After `stop`, no ring turns until it gets another order.
@@ -53,6 +34,11 @@
   whole millimeters, so two positions that read the same can't both be marks. Using a name again
   replaces that mark. A name is up to 12 letters, digits, `-` and `_`, and begins with a letter.
 - Beyond the outermost marks, the scale runs to the lens's close focus and to infinity at the stops.
+- The rangefinder is simulated too, and reads whoever is nearest, with no noise. Passers-by keep
+  their distance, so anyone who's coming or going is taken for the actor, unless someone is being
+  followed and they stepped in front somewhere that the actor couldn't have reached.
+- Focus doesn't guess where a hidden actor has gone. So one who keeps walking behind someone can go
+  soft until they're seen again.
 - A reading within 10 mm of the one a millisecond before is taken to be the same person. So when the
   actor walks right through a passer-by and behind them, focus waits where the two met.
 - Following starts with the subject where the marks suggest that focus is. A change to the marks

@@ -93,6 +93,20 @@ reply is `ok` and these fields. It comes at once, without waiting for a motor.
 | `MOTOR.position`, `MOTOR.stalls` | Where the ring really is, and how often it has been driven against a stop. A calibration does that twice. |
 | `MOTOR.travel`, `MOTOR.slack` | What calibration measured, once it has. |
 
+## Limits
+
+- Each passer-by restarts the wait for an actor who's standing still and hasn't been picked up. So a
+  busy foreground can keep that actor soft for as long as it lasts.
+- While someone is being followed, a farther reading is still taken at once. That includes a
+  passer-by who's behind the actor when the actor leaves. A passer-by who stays for the delay is
+  followed just as the actor would be.
+- Nothing is followed toward the camera at over 10 m/s, unless the delay is under 2 ms, which
+  ignores nobody.
+- A numbered command is protected only for its 10 seconds. A copy that comes later is carried out,
+  even if its sender has been polling without numbers.
+- A pull keeps to its schedule, so with a lot of slack it starts unevenly. With `slack=1000`, the
+  ring can wait for 100 ms, and then hurries to where it should be.
+
 ## What's proved
 
 The proofs are about the simulated rig, for any travel and slack. Most say what one command or one
@@ -125,10 +139,10 @@ they've been there for the delay.
 - There's nobody to follow when following starts, and whenever the stage is empty. The subject then
   stays as it was until someone is picked up, which is just when they're seen to move or have been
   in view for the delay. Counting that time in full is only tested.
-- Once the stage has been empty, brief passers-by aren't picked up before the actor is seen, unless
-  someone else has stayed for the delay.
-- Once focus has followed the actor to where they are, and for as long as they stand still, brief
-  passers-by don't change the subject, at any distance.
+- Once the stage has been empty, and so long as every passer-by is brief, nobody is picked up before
+  the actor is seen.
+- Once the subject is on the actor, it stays there for as long as they stand still and every
+  passer-by is brief, at any distance.
 - A `cross` is accepted just when there's room, and nobody is less than 100 mm from it.
 - However the actor moves, a brief passer-by can move the subject in just two ways. One is to within
   10 mm of where the actor was last seen. The other is farther off, though never past an actor who's

@@ -714,3 +714,45 @@ test "a timed move takes its time on the iris and the zoom" {
   pass(edit rig, 1)
   expect status(edit rig, fields) == "ready 3000 ready 3000"
 }
+
+test "each passer-by restarts the wait for an actor who's standing and hasn't been picked up" {
+  var rig = preset_rig()
+  tell(edit rig, ["follow 500", "actor {each(1500, 5000)}"])
+  for _ in 0..3 {
+    pass(edit rig, 499)
+    tell(edit rig, ["cross 800 1"])
+    pass(edit rig, 1)
+  }
+
+  pass(edit rig, 499)
+  expect rig.subject() == 2457
+  pass(edit rig, 1)
+  expect rig.subject() == rig.stage.actor()
+}
+
+test "a passer-by who's behind the actor when the actor leaves is taken at once" {
+  var rig = following_rig()
+  tell(edit rig, ["cross 8000 300", "actor none"])
+  pass(edit rig, 1)
+  expect rig.subject() == 8000
+}
+
+test "something that comes at 11 m/s is picked up only once it has stood for the delay" {
+  var rig = following_rig()
+  tell(edit rig, ["actor 800 200"])
+  pass(edit rig, 200 + 498)
+  expect rig.subject() == 3000
+  pass(edit rig, 1)
+  expect rig.subject() == 800
+}
+
+test "with a lot of slack, a pull waits for it and then hurries back to its schedule" {
+  var rig = Rig()
+  tell(edit rig, ["mount slack=1000", "calibrate"])
+  pass(edit rig, 3000)
+  tell(edit rig, ["move focus 4000 1000"])
+  pass(edit rig, 100)
+  expect status(edit rig, "focus.position") == "3000"
+  pass(edit rig, 12)
+  expect status(edit rig, "focus.position") == "3112"
+}
