@@ -16,7 +16,10 @@ None.
    last arrived.
 8. Once the stage has been empty, no brief passer-by moves focus before the actor enters. Anyone who
    stays for the delay counts as the actor, since the rangefinder can't tell them apart.
-9. After `stop`, no ring turns until it gets another order.
+9. After `stop`, no ring turns until it gets another order. A cue of a later run is such an order.
+10. In a run, every cue is tried just once, at its exact millisecond and in order, or else is
+    reported as skipped.
+11. Once a ring has been ordered or stopped by hand during a run, no later cue of that run orders it.
 
 ## Other rules
 - Calibrating again first forgets the old calibration, so that motor touches its stops. The marks
@@ -55,6 +58,16 @@ None.
 - Changing the lens leaves the stage and the take's soft moments alone.
 - All three rings have the same travel, of up to 100,000 steps, and the same slack. A prime's zoom
   ring turns, but does nothing.
+- A `cue` is read from left to right, so a bad name is refused before a bad time, and both before
+  anything that's wrong with its command. A first word that can't be cued is `bad_cue`, even if it's
+  no command at all, and whatever follows it.
+- A replaced cue keeps its turn among ties even if its time changes. One that's erased and stored
+  again goes last.
+- `action` checks each cue by itself against the rig as it is, and not as earlier cues will leave it.
+- `started` stays as it was when cues are stored or erased, even by `uncue *`.
+- A hand order skips cues even if it changes nothing, as a `follow` with the same delay does. A
+  repeat of a numbered one isn't carried out, so it skips none.
+- A cue for `actor` or `cross` orders no ring, though a ring that's following still reacts to it.
 - A datagram that's blank, too long, not ASCII text, or itself a reply gets no answer.
 - A numbered command that's refused uses up its number. A stale one doesn't renew the 10 seconds.
 - A sender's latest number may be forgotten early if 10,000 other senders have numbered commands
