@@ -1,6 +1,7 @@
 // Reads the words of a request as a command.
 import ./lens { Lens, Ring, Steps, Travel }
 import ./optics { Aperture, Distance, FocalLength, infinity }
+import ./playable { Playable }
 import ./ramp { Millis }
 import ./refusal { Refusal }
 import ./scale { Target }
@@ -11,19 +12,12 @@ pub type Command =
   | status
   | mount(Lens)
   | calibrate(List<Ring>)
-  | move(Ring, position: Int, duration: Millis?)
   | stop
   | mark(name: Text, Distance?)
   | unmark(name: Text)
   | marks
-  | pull(to: Target, duration: Millis?)
-  | pull_between(from: Target, to: Target, duration: Millis)
-  | follow(delay: Millis)
-  | place_actor(Distance?)
-  | walk_actor(to: Distance, duration: Millis)
-  | cross(Distance, duration: Millis)
   | moments
-  | new_take
+  | play(Playable)
 
 pub fn parse(words: [Str]) -> Command fails Refusal {
   match words {
@@ -31,14 +25,21 @@ pub fn parse(words: [Str]) -> Command fails Refusal {
     ["mount", ..] => :mount(parse_lens(words[1..]) else fail :bad_lens)
     ["calibrate"] => :calibrate(copy Ring.all)
     ["calibrate", ring] => :calibrate([parse_ring(ring)])
-    ["move", ring, position] => :move(parse_ring(ring), parse_position(position), none)
-    ["move", ring, position, time] =>
-      :move(parse_ring(ring), parse_position(position), parse_time(time))
     ["stop"] => :stop
     ["mark", name] => :mark(parse_name(name), none)
     ["mark", name, distance] => :mark(parse_name(name), parse_distance(distance))
     ["unmark", name] => :unmark(parse_name(name))
     ["marks"] => :marks
+    ["moments"] => :moments
+    else => :play(parse_playable(words))
+  }
+}
+
+fn parse_playable(words: [Str]) -> Playable fails Refusal {
+  match words {
+    ["move", ring, position] => :move(parse_ring(ring), parse_position(position), none)
+    ["move", ring, position, time] =>
+      :move(parse_ring(ring), parse_position(position), parse_time(time))
     ["pull", to] => :pull(parse_target(to), none)
     ["pull", to, time] => :pull(parse_target(to), parse_time(time))
     ["pull", from, to, time] =>
@@ -48,7 +49,6 @@ pub fn parse(words: [Str]) -> Command fails Refusal {
     ["actor", distance] => :place_actor(parse_distance(distance))
     ["actor", distance, time] => :walk_actor(parse_distance(distance), parse_time(time))
     ["cross", distance, time] => :cross(parse_distance(distance), parse_time(time))
-    ["moments"] => :moments
     ["take"] => :new_take
     else => fail :bad_command
   }

@@ -79,7 +79,7 @@ fn run(edit rig: Rig, asked: command.Command) -> Text fails Refusal {
   }
 
   // A timed move takes its time, on every ring.
-  claim if succeeds and asked is :move(ring, position, duration) {
+  claim if succeeds and asked is :play(:move(ring, position, duration)) {
     is_heading_for(rig.motor(ring), position, duration)
   }
 
@@ -87,19 +87,12 @@ fn run(edit rig: Rig, asked: command.Command) -> Text fails Refusal {
     :status => return reply.status(rig)
     :mount(lens) => rig.mount(lens)
     :calibrate(rings) => for ring in rings { rig.calibrate(ring) }
-    :move(ring, position, duration) => rig.move(ring, position, duration)
     :stop => rig.stop()
     :mark(name, distance) => rig.mark(name, distance)
     :unmark(name) => rig.unmark(name)
     :marks => return reply.marks(rig)
-    :pull(to, duration) => rig.pull(to, duration)
-    :pull_between(from, to, duration) => rig.pull_between(from, to, duration)
-    :follow(delay) => rig.follow(delay)
-    :place_actor(distance) => rig.place_actor(distance)
-    :walk_actor(to, duration) => rig.walk_actor(to, duration)
-    :cross(distance, duration) => rig.cross(distance, duration)
     :moments => return reply.moments(rig)
-    :new_take => rig.start_take()
+    :play(playable) => playable.play(edit rig)
   }
 
   reply.picture(rig)

@@ -1,0 +1,30 @@
+// The commands that a scene is made of, which do the same whether they're sent or cued.
+import ./lens { Ring }
+import ./optics { Distance }
+import ./ramp { Millis }
+import ./refusal { Refusal }
+import ./rig { Rig }
+import ./scale { Target }
+
+pub type Playable =
+  | move(Ring, position: Int, duration: Millis?)
+  | pull(to: Target, duration: Millis?)
+  | pull_between(from: Target, to: Target, duration: Millis)
+  | follow(delay: Millis)
+  | place_actor(Distance?)
+  | walk_actor(to: Distance, duration: Millis)
+  | cross(Distance, duration: Millis)
+  | new_take
+
+pub fn Playable.play(self, edit rig: Rig) fails Refusal {
+  match self {
+    :move(ring, position, duration) => rig.move(ring, position, duration)
+    :pull(to, duration) => rig.pull(to, duration)
+    :pull_between(from, to, duration) => rig.pull_between(from, to, duration)
+    :follow(delay) => rig.follow(delay)
+    :place_actor(distance) => rig.place_actor(distance)
+    :walk_actor(to, duration) => rig.walk_actor(to, duration)
+    :cross(distance, duration) => rig.cross(distance, duration)
+    :new_take => rig.start_take()
+  }
+}
