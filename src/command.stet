@@ -18,6 +18,10 @@ pub type Command =
   | marks
   | moments
   | play(Playable)
+  | cue(name: Text, at: Millis, Playable)
+  | uncue(name: Text)
+  | uncue_all
+  | cues
 
 pub fn parse(words: [Str]) -> Command fails Refusal {
   match words {
@@ -31,8 +35,17 @@ pub fn parse(words: [Str]) -> Command fails Refusal {
     ["unmark", name] => :unmark(parse_name(name))
     ["marks"] => :marks
     ["moments"] => :moments
+    ["cue", name, at, _, ..] => :cue(parse_name(name), parse_time(at), parse_cued(words[3..]))
+    ["uncue", "*"] => :uncue_all
+    ["uncue", name] => :uncue(parse_name(name))
+    ["cues"] => :cues
     else => :play(parse_playable(words))
   }
+}
+
+fn parse_cued(words: [Str]) -> Playable fails Refusal {
+  if words is not ["move" | "pull" | "follow" | "actor" | "cross" | "take", ..] { fail :bad_cue }
+  parse_playable(words)
 }
 
 fn parse_playable(words: [Str]) -> Playable fails Refusal {

@@ -1,13 +1,33 @@
-// Lets a test drive a rig with the protocol's own words.
+// Lets a test drive a shoot, or a rig that has no cues, with the protocol's own words.
 import ./protocol
 import ./rig { Rig }
+import ./shoot { Shoot }
 
-pub fn ask(edit rig: Rig, line: Str) -> Text {
-  protocol.answer_command(edit rig, line.words().list())
+pub trait Driven {
+  answer(edit self, words: [Str]) -> Text
+  pass_one_ms(edit self)
 }
 
+pub Shoot is Driven {
+  fn answer(edit self, words: [Str]) -> Text { protocol.answer_command(edit self, words) }
+  fn pass_one_ms(edit self) { @tick() }
+}
+
+pub Rig is Driven {
+  fn answer(edit self, words: [Str]) -> Text {
+    var shoot = Shoot(self)
+    reply = protocol.answer_command(edit shoot, words)
+    self = shoot.rig
+    reply
+  }
+
+  fn pass_one_ms(edit self) { @tick() }
+}
+
+pub fn ask(edit rig: any Driven, line: Str) -> Text { rig.answer(line.words().list()) }
+
 // Sends commands that have to be accepted.
-pub fn tell(edit rig: Rig, lines: [Str]) {
+pub fn tell(edit rig: any Driven, lines: [Str]) {
   for line in lines {
     reply = ask(edit rig, line)
     if not reply.starts_with("ok ") { panic("{line}: {reply}") }
@@ -15,13 +35,13 @@ pub fn tell(edit rig: Rig, lines: [Str]) {
 }
 
 // Returns the code of a command's error, or "ok".
-pub fn outcome(edit rig: Rig, line: Str) -> Text {
+pub fn outcome(edit rig: any Driven, line: Str) -> Text {
   reply = ask(edit rig, line)
   if reply.starts_with("ok ") { "ok" } else { reply.words().get(1) else "" }
 }
 
 // Returns the values of these fields of the status, with spaces between them.
-pub fn status(edit rig: Rig, names: Str) -> Text {
+pub fn status(edit rig: any Driven, names: Str) -> Text {
   reply = ask(edit rig, "status")
   names.words().map(name => field(reply, name)).join(" ")
 }
@@ -34,8 +54,8 @@ pub fn field(reply: Str, name: Str) -> Text {
   panic("there's no {name} in {reply}")
 }
 
-pub fn pass(edit rig: Rig, ms: Int) {
-  for _ in 0..ms { rig.tick() }
+pub fn pass(edit rig: any Driven, ms: Int) {
+  for _ in 0..ms { rig.pass_one_ms() }
 }
 
 // Marks the focus ring at each position with the barrel's reading.

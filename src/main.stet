@@ -12,6 +12,7 @@ import tasks
 import ./protocol
 import ./rig { Rig }
 import ./senders { Senders }
+import ./shoot { Shoot }
 
 // A longer datagram is dropped.
 const max_request_size = 1024
@@ -27,7 +28,7 @@ data Options is cli.Cli {
 // Returns true if it was canceled, and false if the socket failed.
 fn serve(socket: net.Socket) -> Bool {
   started = Clock.monotonic()
-  var rig = Rig(), senders = Senders<net.Peer>()
+  var shoot = Shoot(Rig()), senders = Senders<net.Peer>()
   loop {
     var datagram = List<u8>()
     received = tasks.limit_waits(
@@ -37,12 +38,12 @@ fn serve(socket: net.Socket) -> Bool {
     if tasks.is_canceled() { return true }
 
     now = (Clock.monotonic() - started).ms()
-    while rig.time < now { rig.tick() }
+    while shoot.rig.time < now { shoot.tick() }
 
     match received {
       :ok(_, sender) => {
         // A reply that can't be sent is like one that's lost, and the controller asks again.
-        if protocol.answer(edit rig, edit senders, sender, datagram) is some(reply) {
+        if protocol.answer(edit shoot, edit senders, sender, datagram) is some(reply) {
           _ = Udp.reply(socket, sender, reply)
         }
       }

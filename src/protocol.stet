@@ -3,20 +3,21 @@ import ./command
 import ./lens { Ring }
 import ./refusal { Refusal }
 import ./reply
-import ./rig { Rig, is_heading_for }
+import ./rig { is_heading_for }
 import ./senders { Exchange, Senders }
+import ./shoot { Shoot }
 
 // Returns the reply, or none for a datagram that shouldn't get one.
 pub fn answer<K: Key + Copy + Owned>(
-  edit rig: Rig,
+  edit shoot: Shoot,
   edit senders: Senders<K>,
   sender: K,
   datagram: [u8],
 ) -> Text? {
   // A command that's repeated or overtaken isn't carried out, and any other is, just once.
   claim if read_request(datagram) is some(asked) {
-    if asked.number is some(n) and (old senders).has_heard(sender, n, old rig.time) {
-      answer_command never called and identical(rig, old rig)
+    if asked.number is some(n) and (old senders).has_heard(sender, n, old shoot.rig.time) {
+      answer_command never called and identical(shoot, old shoot)
     } else {
       answer_command.calls.size == 1
     }
@@ -25,10 +26,11 @@ pub fn answer<K: Key + Copy + Owned>(
   // Only a fresh command changes what's remembered of its sender, but a repeat renews it.
   claim if read_request(datagram) is some(asked) and asked.number is some(n) {
     senders.latest(sender) is some(now)
-      and if not (old senders).has_heard(sender, n, old rig.time) {
-        now.number == n and now.request == asked.text() and now.time == rig.time
+      and if not (old senders).has_heard(sender, n, old shoot.rig.time) {
+        now.number == n and now.request == asked.text() and now.time == shoot.rig.time
       } else if n == now.number and asked.text() == now.request {
-        (old senders).latest(sender) is some(was) and now == Exchange { ..was, time: rig.time }
+        (old senders).latest(sender) is some(was)
+          and now == Exchange { ..was, time: shoot.rig.time }
       } else {
         (old senders).latest(sender) == now
       }
@@ -39,17 +41,17 @@ pub fn answer<K: Key + Copy + Owned>(
   claim senders.keeps_others(sender, old senders)
 
   incoming = try read_request(datagram)
-  number = incoming.number else return "{answer_command(edit rig, incoming.words)}\n"
+  number = incoming.number else return "{answer_command(edit shoot, incoming.words)}\n"
 
   request = incoming.text()
-  text = match senders.judge(sender, number, request, rig.time) {
+  text = match senders.judge(sender, number, request, shoot.rig.time) {
     :stale => return "{number} {reply.error(:stale)}\n"
     :repeat(earlier) => earlier
-    :fresh => answer_command(edit rig, incoming.words)
+    :fresh => answer_command(edit shoot, incoming.words)
   }
 
   // A repeat renews the memory too, since a sender whose replies are lost may go on trying.
-  senders.remember(sender, Exchange { number, request, reply: text, time: rig.time })
+  senders.remember(sender, Exchange { number, request, reply: text, time: shoot.rig.time })
   "{number} {text}\n"
 }
 
@@ -68,32 +70,27 @@ fn read_request(datagram: [u8]) -> Request? {
 }
 
 // Carries out a command, and returns its reply.
-pub fn answer_command(edit rig: Rig, words: [Str]) -> Text {
-  run(edit rig, command.parse(words)) catch refusal { reply.error(refusal) }
+pub fn answer_command(edit shoot: Shoot, words: [Str]) -> Text {
+  run(edit shoot, command.parse(words)) catch refusal { reply.error(refusal) }
 }
 
-fn run(edit rig: Rig, asked: command.Command) -> Text fails Refusal {
-  claim if fails { identical(rig, old rig) }
+fn run(edit shoot: Shoot, asked: command.Command) -> Text fails Refusal {
+  claim if fails { identical(shoot, old shoot) }
   claim if asked is :stop {
-    succeeds and every ring: Ring { rig.is_halted(ring) }
+    succeeds and every ring: Ring { shoot.rig.is_halted(ring) }
   }
 
   // A timed move takes its time, on every ring.
   claim if succeeds and asked is :play(:move(ring, position, duration)) {
-    is_heading_for(rig.motor(ring), position, duration)
+    is_heading_for(shoot.rig.motor(ring), position, duration)
   }
 
+  shoot.obey(asked)
   match asked {
-    :status => return reply.status(rig)
-    :mount(lens) => rig.mount(lens)
-    :calibrate(rings) => for ring in rings { rig.calibrate(ring) }
-    :stop => rig.stop()
-    :mark(name, distance) => rig.mark(name, distance)
-    :unmark(name) => rig.unmark(name)
-    :marks => return reply.marks(rig)
-    :moments => return reply.moments(rig)
-    :play(playable) => playable.play(edit rig)
+    :status => reply.status(shoot.rig)
+    :marks => reply.marks(shoot.rig)
+    :moments => reply.moments(shoot.rig)
+    :cues => reply.cues(shoot.rig, shoot.cue_list)
+    else => reply.picture(shoot.rig)
   }
-
-  reply.picture(rig)
 }

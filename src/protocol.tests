@@ -1,6 +1,7 @@
 import ./helpers { outcome, pass, tell }
 import ./lens { Lens }
 import ./optics { Distance }
+import ./rig { Rig }
 
 type Few = Int where 0 <= it <= 3
 type Short = Int where 0 <= it <= 200
@@ -84,9 +85,9 @@ test "any lens that can be mounted has a setting all along its travel" (lens: Le
 }
 
 test "any datagram gets one line or nothing" (start: Few, rest: List<u8>) {
-  var rig = Rig(), history = Senders<Int>()
+  var shoot = Shoot(Rig()), history = Senders<Int>()
   datagram = concat([["", "1 ", "mount focal=", "pull "][start], rest])
-  if answer(edit rig, edit history, 1, datagram) is some(text) {
+  if answer(edit shoot, edit history, 1, datagram) is some(text) {
     expect text.ends_with("\n") and text.count("\n") == 1
   }
 }
@@ -106,18 +107,18 @@ type Deliveries = List<Delivery> where it.size <= 16
 data Accepted { sender: Bool, number: Few, line: Text, reply: Text, time: Int }
 
 test "repeated and reordered datagrams get the answers that README.md gives" (all: Deliveries) {
-  var rig = Rig(), history = Senders<Bool>(), accepted = List<Accepted>()
+  var shoot = Shoot(Rig()), history = Senders<Bool>(), accepted = List<Accepted>()
   for Delivery { pause, sender, number, text } in all {
-    tell(edit rig, ["actor none"])  // So there's an actor only if this datagram is carried out.
-    pass(edit rig, pause.ms)
+    tell(edit shoot, ["actor none"])  // So there's an actor only if this datagram is carried out.
+    pass(edit shoot, pause.ms)
     line = "{number} actor {if text { 1000 } else { 2000 }}"
-    got = answer(edit rig, edit history, sender, line) else panic("it's a command")
+    got = answer(edit shoot, edit history, sender, line) else panic("it's a command")
 
-    recent = accepted.filter(each => each.sender == sender and rig.time - each.time < 10_000)
+    recent = accepted.filter(each => each.sender == sender and shoot.rig.time - each.time < 10_000)
     is_new = recent.all(each => each.number < number)
-    expect (rig.stage.actor() is not none) == is_new
+    expect (shoot.rig.stage.actor() is not none) == is_new
     if is_new {
-      expect got.starts_with("{number} ok time={rig.time} ")
+      expect got.starts_with("{number} ok time={shoot.rig.time} ")
     } else if recent.last() is some(latest) and latest.line == line {
       expect got == latest.reply
     } else {
@@ -125,16 +126,16 @@ test "repeated and reordered datagrams get the answers that README.md gives" (al
       continue
     }
 
-    accepted.push(Accepted { sender, number, line, reply: got, time: rig.time })
+    accepted.push(Accepted { sender, number, line, reply: got, time: shoot.rig.time })
   }
 }
 
 test "a numbered command that was refused isn't carried out by a late copy" {
-  var rig = Rig(), history = Senders<Int>()
-  first = answer(edit rig, edit history, 1, "1 move focus 5")
-  tell(edit rig, ["calibrate"])
-  pass(edit rig, 2000)
+  var shoot = Shoot(Rig()), history = Senders<Int>()
+  first = answer(edit shoot, edit history, 1, "1 move focus 5")
+  tell(edit shoot, ["calibrate"])
+  pass(edit shoot, 2000)
   expect first is some(text) and text.starts_with("1 error uncalibrated ")
-  expect answer(edit rig, edit history, 1, "1 move focus 5") == first
-  expect rig.focus_eta() == 0
+  expect answer(edit shoot, edit history, 1, "1 move focus 5") == first
+  expect shoot.rig.focus_eta() == 0
 }

@@ -19,4 +19,7 @@ pub table Refusal  | message: Str {
   no_actor         | "the actor has to be placed before they can walk"
   occupied         | "the actor or a passer-by is less than 100 mm from there"
   too_many_people  | "there's no room for another person"
+  bad_cue          | "only move, pull, follow, actor, cross and take can be cued"
+  no_such_cue      | "there's no cue with that name"
+  too_many_cues    | "there's no room for another cue"
 }

@@ -1,4 +1,5 @@
 // Words the replies. Each is `ok` and some NAME=VALUE fields, or `error`, a code and a message.
+import ./cue_list { CueList }
 import ./lens { Ring }
 import ./optics { Distance, infinity }
 import ./refusal { Refusal }
@@ -50,6 +51,11 @@ pub fn marks(rig: Rig) -> Text {
 pub fn moments(rig: Rig) -> Text {
   items = rig.soft_log.latest.map(moment => "{moment.first}-{moment.last}")
   "{picture(rig)} moments={listed(items)}"
+}
+
+pub fn cues(rig: Rig, list: CueList) -> Text {
+  items = list.in_playing_order().map(cue => "{cue.name}:{cue.at}:{cue.outcome.name}")
+  "{picture(rig)} running=no started=none cues={listed(items)}"
 }
 
 fn listed(items: [Text]) -> Text {

@@ -1,0 +1,28 @@
+// The rig and its cue list. Every command and every millisecond reaches the rig through here.
+import ./command { Command }
+import ./cue_list { CueList }
+import ./refusal { Refusal }
+import ./rig { Rig }
+
+pub type Shoot { pub readonly rig: Rig, pub readonly cue_list: CueList = CueList() }
+
+pub fn Shoot.new(take rig: Rig) -> Shoot { Shoot { rig } }
+
+// Lets one millisecond pass.
+pub fn Shoot.tick(edit self) { @rig.tick() }
+
+// Carries out a command that was sent.
+pub fn Shoot.obey(edit self, asked: Command) fails Refusal {
+  match asked {
+    :status | :marks | :moments | :cues => {}
+    :mount(lens) => @rig.mount(lens)
+    :calibrate(rings) => for ring in rings { @rig.calibrate(ring) }
+    :stop => @rig.stop()
+    :mark(name, distance) => @rig.mark(name, distance)
+    :unmark(name) => @rig.unmark(name)
+    :play(playable) => playable.play(edit @rig)
+    :cue(name, at, playable) => @cue_list.store(name, at, playable)
+    :uncue(name) => @cue_list.erase(name)
+    :uncue_all => @cue_list.erase_all()
+  }
+}
