@@ -22,6 +22,8 @@ pub type Command =
   | uncue(name: Text)
   | uncue_all
   | cues
+  | action
+  | cut
 
 pub fn parse(words: [Str]) -> Command fails Refusal {
   match words {
@@ -39,6 +41,8 @@ pub fn parse(words: [Str]) -> Command fails Refusal {
     ["uncue", "*"] => :uncue_all
     ["uncue", name] => :uncue(parse_name(name))
     ["cues"] => :cues
+    ["action"] => :action
+    ["cut"] => :cut
     else => :play(parse_playable(words))
   }
 }

@@ -2,23 +2,28 @@
 import ./playable { Playable }
 import ./ramp { Millis }
 import ./refusal { Refusal }
+import ./rig { Rig }
 
 const max_cues = 32
 
-pub type Outcome = unplayed
+pub type Outcome = unplayed | waiting | done | skipped | refused(Refusal)
 
 pub data Cue { name: Text, at: Millis, command: Playable, outcome: Outcome = :unplayed }
 
 pub type CueList {
   pub readonly cues: List<Cue> = [],  // in the order that they were added, which settles ties
+  pub readonly started: Int? = none,  // the time of the latest action
 }
 
 pub fn CueList.new() -> CueList { CueList {} }
 
 pub fn CueList.in_playing_order(self) -> List<Cue> { @cues.sorted_by(cue => cue.at) }
 
+pub fn CueList.is_running(self) -> Bool { @cues.any(cue => cue.outcome is :waiting) }
+
 // Adds a cue, or replaces the one that has this name.
 pub fn CueList.store(edit self, name: Str, at: Millis, command: Playable) fails Refusal {
+  if @is_running() { fail :running }
   if @find(name) is some(turn) {
     @cues[turn] = Cue { name, at, command }
   } else {
@@ -28,9 +33,44 @@ pub fn CueList.store(edit self, name: Str, at: Millis, command: Playable) fails 
 }
 
 pub fn CueList.erase(edit self, name: Str) fails Refusal {
+  if @is_running() { fail :running }
   _ = @cues.remove(@find(name) else fail :no_such_cue)
 }
 
-pub fn CueList.erase_all(edit self) { @cues.clear() }
+pub fn CueList.erase_all(edit self) fails Refusal {
+  if @is_running() { fail :running }
+  @cues.clear()
+}
 
 fn CueList.find(self, name: Str) -> Int? { @cues.find_where(cue => cue.name == name) }
+
+// Starts a run at the rig's time. It plays nothing yet.
+pub fn CueList.start(edit self, rig: Rig) fails Refusal {
+  if @is_running() { fail :running }
+  if @cues.is_empty() { fail :no_cues }
+  @started = rig.time
+  for edit cue in @cues { cue.outcome = :waiting }
+}
+
+// Plays the cues for the rig's present millisecond. They're all ties, so they go as they were
+// added.
+pub fn CueList.play_due(edit self, edit rig: Rig) {
+  started = @started else return
+  elapsed = i128(rig.time) - started
+  for edit cue in @cues {
+    if cue.outcome is :waiting and cue.at == elapsed {
+      cue.outcome = attempt(cue.command, edit rig)
+    }
+  }
+}
+
+fn attempt(command: Playable, edit rig: Rig) -> Outcome {
+  command.play(edit rig) catch refusal { return :refused(refusal) }
+  :done
+}
+
+pub fn CueList.skip_all(edit self) {
+  for edit cue in @cues {
+    if cue.outcome is :waiting { cue.outcome = :skipped }
+  }
+}

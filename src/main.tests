@@ -86,6 +86,43 @@ test "a controller that has restarted is heard after ten seconds, however often 
   })
 }
 
+test "a run plays while nobody is asking, and a repeated action doesn't start another" {
+  with_server(() => {
+    for i in 1..=32 { expect send("a", "cue c{i} 1000 take").starts_with("ok ") }
+    expect send("a", "cue c33 1000 take").starts_with("error too_many_cues ")
+    expect send("a", "cue c1 500 take").starts_with("ok ")
+    first = send("a", "7 action")
+    expect first.starts_with("7 ok ")
+    for line in ["cue c33 5 take", "uncue *", "action"] {
+      expect send("a", line).starts_with("error running ")
+    }
+
+    wait(2s)
+    expect send("a", "7 action") == first
+    reply = send("a", "8 cues")
+    expect field(reply, "running") == "no" and field(reply, "started") == field(first, "time")
+    expect field(reply, "cues").count(":done") == 32
+  })
+}
+
+test "a cue keeps its millisecond when the server catches up after a quiet time" {
+  with_server(() => {
+    for line in ["cue enter 1234 actor 600", "cue exit 1301 actor none"] { _ = send("a", line) }
+    started = field(send("a", "action"), "time").to_int() else panic("it's a time")
+    wait(2s)
+    expect field(send("a", "moments"), "moments") == "{started + 1235}-{started + 1301}"
+  })
+}
+
+test "of three controllers that call action at once, one starts the run" {
+  with_server(() => {
+    _ = send("a", "cue roll 5000 take")
+    replies = simulate(only: [], () => tasks.map_index(3, i => send("c{i}", "1 action")))
+    expect replies.count(text => text.starts_with("1 ok ")) == 1
+    expect replies.count(text => text.starts_with("1 error running ")) == 2
+  })
+}
+
 test "of three controllers that send someone across the same spot at once, one succeeds" {
   with_server(() => {
     replies = simulate(only: [], () => tasks.map_index(3, i => send("c{i}", "1 cross 2000 5000")))

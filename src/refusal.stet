@@ -22,4 +22,6 @@ pub table Refusal  | message: Str {
   bad_cue          | "only move, pull, follow, actor, cross and take can be cued"
   no_such_cue      | "there's no cue with that name"
   too_many_cues    | "there's no room for another cue"
+  no_cues          | "there are no cues to play"
+  running          | "that has to wait until the run has ended or been cut"
 }

@@ -1,5 +1,5 @@
 // Words the replies. Each is `ok` and some NAME=VALUE fields, or `error`, a code and a message.
-import ./cue_list { CueList }
+import ./cue_list { CueList, Outcome }
 import ./lens { Ring }
 import ./optics { Distance, infinity }
 import ./refusal { Refusal }
@@ -13,7 +13,7 @@ pub fn picture(rig: Rig) -> Text {
   depth = setting.depth_of_field()
   "ok time={rig.time} focus={distance(setting.focus)}"
     + " near={distance(depth.near)} far={distance(depth.far)} eta={rig.focus_eta()}"
-    + " actor={distance(rig.stage.actor())} soft={if rig.is_soft() { "yes" } else { "no" }}"
+    + " actor={distance(rig.stage.actor())} soft={yes_or_no(rig.is_soft())}"
     + " soft_moments={rig.soft_log.count} soft_ms={rig.soft_log.total_ms}"
 }
 
@@ -54,8 +54,23 @@ pub fn moments(rig: Rig) -> Text {
 }
 
 pub fn cues(rig: Rig, list: CueList) -> Text {
-  items = list.in_playing_order().map(cue => "{cue.name}:{cue.at}:{cue.outcome.name}")
-  "{picture(rig)} running=no started=none cues={listed(items)}"
+  items = list.in_playing_order().map(cue => "{cue.name}:{cue.at}:{word_for(cue.outcome)}")
+  started = list.started.map(time => "{time}") else "none"
+  "{picture(rig)} running={yes_or_no(list.is_running())} started={started} cues={listed(items)}"
+}
+
+fn word_for(outcome: Outcome) -> Str {
+  match outcome {
+    :unplayed => "unplayed"
+    :waiting => "waiting"
+    :done => "done"
+    :skipped => "skipped"
+    :refused(refusal) => refusal.name
+  }
+}
+
+fn yes_or_no(answer: Bool) -> Str {
+  if answer { "yes" } else { "no" }
 }
 
 fn listed(items: [Text]) -> Text {

@@ -8,8 +8,11 @@ pub type Shoot { pub readonly rig: Rig, pub readonly cue_list: CueList = CueList
 
 pub fn Shoot.new(take rig: Rig) -> Shoot { Shoot { rig } }
 
-// Lets one millisecond pass.
-pub fn Shoot.tick(edit self) { @rig.tick() }
+// Lets one millisecond pass, and plays the new one's cues before anything can be sent in it.
+pub fn Shoot.tick(edit self) {
+  @rig.tick()
+  @cue_list.play_due(edit @rig)
+}
 
 // Carries out a command that was sent.
 pub fn Shoot.obey(edit self, asked: Command) fails Refusal {
@@ -24,5 +27,10 @@ pub fn Shoot.obey(edit self, asked: Command) fails Refusal {
     :cue(name, at, playable) => @cue_list.store(name, at, playable)
     :uncue(name) => @cue_list.erase(name)
     :uncue_all => @cue_list.erase_all()
+    :action => {
+      @cue_list.start(@rig)
+      @cue_list.play_due(edit @rig)
+    }
+    :cut => @cue_list.skip_all()
   }
 }

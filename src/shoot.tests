@@ -1,4 +1,4 @@
-import ./helpers { ask, field, outcome, pass, set_marks, tell }
+import ./helpers { ask, field, outcome, pass, set_marks, status, tell }
 
 // A prime lens with cup at 711 mm and door at 2,457 mm, where focus is.
 fn marked_shoot() -> Shoot {
@@ -17,6 +17,12 @@ fn shoot_with_rack() -> Shoot {
     "cue dim 1000 move iris 3000 500",
   ])
   shoot
+}
+
+// Lets time pass until the latest action was this many milliseconds ago.
+fn run_to(edit shoot: Shoot, ms: Int) {
+  started = shoot.cue_list.started else panic("there has been no action")
+  pass(edit shoot, started + ms - shoot.rig.time)
 }
 
 // Returns the values of these fields of the reply to `cues`, with spaces between them.
@@ -96,4 +102,137 @@ test "there's room for 32 cues, and one can still be replaced then" {
   expect outcome(edit shoot, "cue c33 1000 take") == "too_many_cues"
   tell(edit shoot, ["cue c1 500 take", "uncue c2", "cue c33 1000 take"])
   expect report(edit shoot, "cues").starts_with("c1:500:unplayed,c3:1000:unplayed,")
+}
+
+test "each cue is played at its millisecond, and those at 0 before the reply to action" {
+  var shoot = shoot_with_rack()
+  reply = ask(edit shoot, "action")
+  expect field(reply, "eta") == "304" and report(edit shoot, "started") == field(reply, "time")
+
+  run_to(edit shoot, 999)
+  expect status(edit shoot, "focus.position") == "1500"
+  expect report(edit shoot, "running cues") == "yes one:0:done,rack:1000:waiting,dim:1000:waiting"
+  run_to(edit shoot, 1000)
+  expect report(edit shoot, "eta running cues") == "2000 no one:0:done,rack:1000:done,dim:1000:done"
+  run_to(edit shoot, 1500)
+  expect status(edit shoot, "focus.position iris.position") == "2250 3000"
+  run_to(edit shoot, 3000)
+  expect status(edit shoot, "focus.position") == "4500"
+}
+
+test "a scene that's played again has the same soft moment" {
+  var shoot = marked_shoot()
+  tell(edit shoot, [
+    "cue place 0 actor 2450",
+    "cue preset 0 pull door",
+    "cue roll 1000 take",
+    "cue track 1000 follow 500",
+    "cue walk 2000 actor 2350 1000",
+    "cue extra 2300 cross 800 400",
+    "cue exit 4000 actor none",
+  ])
+  for pause in [0, each(0, 1, 777)] {
+    pass(edit shoot, pause)
+    started = field(ask(edit shoot, "action"), "time").to_int() else panic("it's a time")
+    run_to(edit shoot, 5000)
+    expect status(edit shoot, "focus.position soft_moments soft_ms") == "4444 1 171"
+    expect field(ask(edit shoot, "moments"), "moments") == "{started + 2540}-{started + 2710}"
+    expect report(edit shoot, "started") == "{started}"
+  }
+}
+
+test "ties are played in the order that they were added" {
+  var shoot = marked_shoot()
+  tell(edit shoot, [
+    "cue place 0 actor 3000",
+    "cue walk 0 actor 1000 1000",
+    "cue place 0 actor 2000",
+    "action",
+  ])
+  run_to(edit shoot, 500)
+  expect report(edit shoot, "actor cues") == "1500 place:0:done,walk:0:done"
+
+  tell(edit shoot, ["uncue place", "cue place 0 actor 2000", "actor none", "action"])
+  run_to(edit shoot, 500)
+  expect report(edit shoot, "actor cues") == "2000 walk:0:no_actor,place:0:done"
+}
+
+test "a cue that's refused gives its code, and the run goes on" {
+  var shoot = marked_shoot()
+  tell(edit shoot, [
+    "cue snap 100 pull cup 303",
+    "cue walk 200 actor 1000 500",
+    "cue rack 300 pull cup 1000",
+    "action",
+  ])
+  run_to(edit shoot, 1300)
+  expect status(edit shoot, "focus.position") == "1500"
+  expect report(edit shoot, "cues") == "snap:100:too_fast,walk:200:no_actor,rack:300:done"
+}
+
+test "marks are looked up when the cue is played" {
+  var shoot = marked_shoot()
+  tell(edit shoot, ["cue a 500 pull cup", "cue b 900 pull door", "move focus 3000", "action"])
+  run_to(edit shoot, 400)
+  tell(edit shoot, ["unmark cup", "mark door"])
+  run_to(edit shoot, 2000)
+  expect report(edit shoot, "cues") == "a:500:no_such_mark,b:900:done"
+  expect status(edit shoot, "focus.position") == "3000"
+}
+
+test "action itself moves nothing and clears no soft moments" {
+  var shoot = marked_shoot()
+  tell(edit shoot, ["actor 900", "cue roll 1 take"])
+  pass(edit shoot, 50)
+  before = shoot.rig
+  expect field(ask(edit shoot, "action"), "soft_ms") == "50" and shoot.rig == before
+}
+
+test "during a run, a well-worded cue, uncue or action is refused as running" {
+  var shoot = Shoot(Rig())
+  expect outcome(edit shoot, "action") == "no_cues"
+  for i in 1..=32 { tell(edit shoot, ["cue c{i} 1000 take"]) }
+  tell(edit shoot, ["action"])
+  run_to(edit shoot, each(0, 999))
+  before = copy shoot
+  for line in ["cue c33 5 take", "cue c1 5 take", "uncue c1", "uncue c33", "uncue *", "action"] {
+    expect outcome(edit shoot, line) == "running"
+  }
+
+  expect outcome(edit shoot, "cue c1 5 stop") == "bad_cue"
+  expect outcome(edit shoot, "uncue 9") == "bad_name"
+  expect outcome(edit shoot, "action now") == "bad_command"
+  expect shoot == before
+}
+
+test "outcomes and the start stay until the next action that's accepted" {
+  var shoot = Shoot(Rig())
+  pass(edit shoot, 7)
+  tell(edit shoot, ["cue a 0 take", "cue b 0 actor 900 5", "cue c 0 take", "cue d 9 take"])
+  tell(edit shoot, ["action", "cut", "cue c 0 take", "cue e 1 take", "cut", "mount"])
+  pass(edit shoot, 20)
+  expect report(edit shoot, "running started cues")
+    == "no 7 a:0:done,b:0:no_actor,c:0:unplayed,e:1:unplayed,d:9:skipped"
+
+  tell(edit shoot, ["uncue *"])
+  expect outcome(edit shoot, "action") == "no_cues"
+  expect report(edit shoot, "running started cues") == "no 7 none"
+}
+
+test "cut leaves whatever is following, walking or crossing to carry on" {
+  var shoot = marked_shoot()
+  tell(edit shoot, [
+    "cue place 0 actor 2450",
+    "cue track 0 follow 500",
+    "cue walk 0 actor 2000 1000",
+    "cue extra 0 cross 800 400",
+    "cue exit 600 actor none",
+    "action",
+  ])
+  run_to(edit shoot, 100)
+  before = shoot.rig
+  tell(edit shoot, ["cut"])
+  expect shoot.rig == before
+  run_to(edit shoot, 1000)
+  expect status(edit shoot, "actor subject") == "2000 2000"
 }
