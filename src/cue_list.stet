@@ -10,6 +10,9 @@ pub type Outcome = unplayed | waiting | done | skipped | refused(Refusal)
 
 pub data Cue { name: Text, at: Millis, command: Playable, outcome: Outcome = :unplayed }
 
+// Why `action` was refused, if it was for one of the cues.
+pub data CueRefusal { name: Text, refusal: Refusal }
+
 pub type CueList {
   pub readonly cues: List<Cue> = [],  // in the order that they were added, which settles ties
   pub readonly started: Int? = none,  // the time of the latest action
@@ -45,11 +48,29 @@ pub fn CueList.erase_all(edit self) fails Refusal {
 fn CueList.find(self, name: Str) -> Int? { @cues.find_where(cue => cue.name == name) }
 
 // Starts a run at the rig's time. It plays nothing yet.
-pub fn CueList.start(edit self, rig: Rig) fails Refusal {
+pub fn CueList.start(edit self, rig: Rig) fails Refusal | CueRefusal {
   if @is_running() { fail :running }
   if @cues.is_empty() { fail :no_cues }
+  for cue in @in_playing_order() {
+    if foreseen_refusal(cue.command, rig) is some(refusal) {
+      fail CueRefusal { name: cue.name, refusal }
+    }
+  }
+
   @started = rig.time
   for edit cue in @cues { cue.outcome = :waiting }
+}
+
+// Tries a command on a copy of the rig, and returns its refusal if that would waste a take. The
+// others depend on where the rings and the people will be at the cue's moment.
+fn foreseen_refusal(command: Playable, rig: Rig) -> Refusal? {
+  var rehearsal = copy rig
+  :refused(refusal) = attempt(command, edit rehearsal) else return none
+  match refusal {
+    :uncalibrated | :no_such_mark | :too_close | :past_stop => refusal
+    :too_fast if command is :pull_between(_, _, _) => refusal
+    else => none
+  }
 }
 
 // Plays the cues for the rig's present millisecond. They're all ties, so they go as they were

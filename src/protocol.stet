@@ -1,5 +1,6 @@
 // Turns a datagram into a change to the rig and a reply.
 import ./command
+import ./cue_list { CueRefusal }
 import ./lens { Ring }
 import ./refusal { Refusal }
 import ./reply
@@ -71,10 +72,15 @@ fn read_request(datagram: [u8]) -> Request? {
 
 // Carries out a command, and returns its reply.
 pub fn answer_command(edit shoot: Shoot, words: [Str]) -> Text {
-  run(edit shoot, command.parse(words)) catch refusal { reply.error(refusal) }
+  run(edit shoot, command.parse(words)) catch failure {
+    match failure {
+      Refusal(refusal) => reply.error(refusal)
+      CueRefusal(refused) => reply.cue_error(refused.name, refused.refusal)
+    }
+  }
 }
 
-fn run(edit shoot: Shoot, asked: command.Command) -> Text fails Refusal {
+fn run(edit shoot: Shoot, asked: command.Command) -> Text fails Refusal | CueRefusal {
   claim if fails { identical(shoot, old shoot) }
   claim if asked is :stop {
     succeeds and every ring: Ring { shoot.rig.is_halted(ring) }

@@ -7,6 +7,10 @@ import ./rig { Rig }
 
 pub fn error(refusal: Refusal) -> Text { "error {refusal.name} {refusal.message}" }
 
+pub fn cue_error(name: Str, refusal: Refusal) -> Text {
+  "error {refusal.name} {name}: {refusal.message}"
+}
+
 // What the camera sees. Every reply that isn't an error begins with this.
 pub fn picture(rig: Rig) -> Text {
   setting = rig.setting()

@@ -1,6 +1,6 @@
 // The rig and its cue list. Every command and every millisecond reaches the rig through here.
 import ./command { Command }
-import ./cue_list { CueList }
+import ./cue_list { CueList, CueRefusal }
 import ./refusal { Refusal }
 import ./rig { Rig }
 
@@ -15,7 +15,7 @@ pub fn Shoot.tick(edit self) {
 }
 
 // Carries out a command that was sent.
-pub fn Shoot.obey(edit self, asked: Command) fails Refusal {
+pub fn Shoot.obey(edit self, asked: Command) fails Refusal | CueRefusal {
   match asked {
     :status | :marks | :moments | :cues => {}
     :mount(lens) => @rig.mount(lens)

@@ -236,3 +236,74 @@ test "cut leaves whatever is following, walking or crossing to carry on" {
   run_to(edit shoot, 1000)
   expect status(edit shoot, "actor subject") == "2000 2000"
 }
+
+test "action is refused for a cue that needs a calibration or a mark, and says which" {
+  var shoot = shoot_with_rack()
+  tell(edit shoot, ["mount focal=100"])
+  expect ask(edit shoot, "action")
+    == "error uncalibrated one: that motor has to be calibrated first"
+  tell(edit shoot, ["calibrate"])
+  pass(edit shoot, 2000)
+  expect ask(edit shoot, "action") == "error no_such_mark one: this lens has no mark with that name"
+  expect report(edit shoot, "running started cues")
+    == "no none one:0:unplayed,rack:1000:unplayed,dim:1000:unplayed"
+
+  tell(edit shoot, ["uncue *"])
+  expect outcome(edit shoot, "action") == "no_cues"
+  for (command, code) in [
+    ("move zoom 6001", "past_stop"),
+    ("pull 499", "too_close"),
+    ("pull 500 inf 603", "too_fast"),
+    ("pull nowhere inf 900", "no_such_mark"),
+    ("pull inf 499 900", "too_close"),
+  ] {
+    tell(edit shoot, ["cue z 0 {command}"])
+    expect ask(edit shoot, "action").starts_with("error {code} z: ")
+  }
+
+  tell(edit shoot, ["cue z 0 pull 500 inf 604"])
+  expect field(ask(edit shoot, "action"), "eta") == "904"
+}
+
+test "the first such cue in playing order gives the code, and nothing is played" {
+  var shoot = marked_shoot()
+  tell(edit shoot, [
+    "cue late 900 pull nowhere",
+    "cue near 500 pull 499",
+    "cue beyond 500 move iris 6001",
+    "cue walk 0 actor 900 100",
+    "cue one 0 pull cup",
+  ])
+  before = copy shoot
+  expect ask(edit shoot, "action").starts_with("error too_close near: ") and shoot == before
+}
+
+test "action asks only for the motors that the cues need" {
+  var shoot = Shoot(Rig())
+  tell(edit shoot, ["calibrate iris"])
+  pass(edit shoot, 2000)
+  tell(edit shoot, [
+    "cue dim 0 move iris 100",
+    "action",
+    "cue z 5 {each("follow 9", "move zoom 1")}",
+  ])
+  expect ask(edit shoot, "action").starts_with("error uncalibrated z: ")
+  expect report(edit shoot, "cues") == "dim:0:done,z:5:unplayed"
+}
+
+test "other refusals wait for the cue's moment, by when they may have gone" {
+  var shoot = marked_shoot()
+  tell(edit shoot, [
+    "actor 900",
+    "cue away 0 actor 3000",
+    "cue extra 1 cross 900 100",
+    "cue crowd 2 cross 950 100",
+    "cue one 0 pull cup",
+    "cue nudge 400 move focus 1510 5",
+    "cue snap 400 move zoom 1000 5",
+    "action",
+  ])
+  run_to(edit shoot, 400)
+  expect report(edit shoot, "cues")
+    == "away:0:done,one:0:done,extra:1:done,crowd:2:occupied,nudge:400:done,snap:400:too_fast"
+}
