@@ -25,6 +25,17 @@ pub type Command =
   | action
   | cut
 
+// Whether it takes a ring away from the cues, once it has been sent and accepted.
+pub fn Command.takes_over(self, ring: Ring) -> Bool {
+  match self {
+    :mount(_) | :stop => true
+    :calibrate(rings) => rings.has(ring)
+    :play(playable) => playable.ring() == ring
+    :status | :mark(_, _) | :unmark(_) | :marks | :moments => false
+    :cue(_, _, _) | :uncue(_) | :uncue_all | :cues | :action | :cut => false
+  }
+}
+
 pub fn parse(words: [Str]) -> Command fails Refusal {
   match words {
     ["status"] => :status

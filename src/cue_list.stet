@@ -1,4 +1,5 @@
 // The stored scene, and what became of each cue in the latest run.
+import ./lens { Ring }
 import ./playable { Playable }
 import ./ramp { Millis }
 import ./refusal { Refusal }
@@ -88,6 +89,15 @@ pub fn CueList.play_due(edit self, edit rig: Rig) {
 fn attempt(command: Playable, edit rig: Rig) -> Outcome {
   command.play(edit rig) catch refusal { return :refused(refusal) }
   :done
+}
+
+// Skips the waiting cues for the rings that have been taken over.
+pub fn CueList.skip_rings(edit self, is_taken: fn(Ring) -> Bool) {
+  for edit cue in @cues {
+    if cue.outcome is :waiting and cue.command.ring() is some(ring) and is_taken(ring) {
+      cue.outcome = :skipped
+    }
+  }
 }
 
 pub fn CueList.skip_all(edit self) {

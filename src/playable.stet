@@ -16,6 +16,15 @@ pub type Playable =
   | cross(Distance, duration: Millis)
   | new_take
 
+// The ring that it orders, if any.
+pub fn Playable.ring(self) -> Ring? {
+  match self {
+    :move(ring, _, _) => ring
+    :pull(_, _) | :pull_between(_, _, _) | :follow(_) => :focus
+    :place_actor(_) | :walk_actor(_, _) | :cross(_, _) | :new_take => none
+  }
+}
+
 pub fn Playable.play(self, edit rig: Rig) fails Refusal {
   match self {
     :move(ring, position, duration) => rig.move(ring, position, duration)

@@ -1,4 +1,4 @@
-import ./helpers { outcome, pass, tell }
+import ./helpers { calibrated_rig, outcome, pass, tell }
 import ./lens { Lens }
 import ./optics { Distance }
 import ./rig { Rig }
@@ -138,4 +138,12 @@ test "a numbered command that was refused isn't carried out by a late copy" {
   expect first is some(text) and text.starts_with("1 error uncalibrated ")
   expect answer(edit shoot, edit history, 1, "1 move focus 5") == first
   expect shoot.rig.focus_eta() == 0
+}
+
+test "a repeat of an order from before the run skips no cue" {
+  var shoot = Shoot(calibrated_rig()), history = Senders<Int>()
+  first = answer(edit shoot, edit history, 1, "1 stop")
+  tell(edit shoot, ["cue dim 5 move iris 100", "action"])
+  expect answer(edit shoot, edit history, 1, "1 stop") == first
+  expect shoot.cue_list.is_running()
 }

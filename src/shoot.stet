@@ -33,4 +33,7 @@ pub fn Shoot.obey(edit self, asked: Command) fails Refusal | CueRefusal {
     }
     :cut => @cue_list.skip_all()
   }
+
+  // The hand wins. A command that was refused doesn't get this far.
+  @cue_list.skip_rings(ring => asked.takes_over(ring))
 }

@@ -307,3 +307,93 @@ test "other refusals wait for the cue's moment, by when they may have gone" {
   expect report(edit shoot, "cues")
     == "away:0:done,one:0:done,extra:1:done,crowd:2:occupied,nudge:400:done,snap:400:too_fast"
 }
+
+test "an order that's accepted skips the waiting cues for its ring, and a refused one doesn't" {
+  var shoot = shoot_with_rack()
+  tell(edit shoot, ["cue enter 1500 actor 2450", "action"])
+  run_to(edit shoot, 500)
+  expect outcome(edit shoot, "pull nowhere") == "no_such_mark"
+  expect report(edit shoot, "cues")
+    == "one:0:done,rack:1000:waiting,dim:1000:waiting,enter:1500:waiting"
+
+  tell(edit shoot, ["move focus 2000 1000"])
+  expect report(edit shoot, "cues")
+    == "one:0:done,rack:1000:skipped,dim:1000:waiting,enter:1500:waiting"
+  run_to(edit shoot, 3500)
+  expect status(edit shoot, "focus.position iris.position actor") == "2000 3000 2450"
+}
+
+test "stop skips the cues for the rings but not the scene, and cut skips the rest" {
+  var shoot = shoot_with_rack()
+  tell(edit shoot, ["cue enter 1500 actor 2450", "action"])
+  run_to(edit shoot, 100)
+  tell(edit shoot, ["stop"])
+  expect report(edit shoot, "running cues")
+    == "yes one:0:done,rack:1000:skipped,dim:1000:skipped,enter:1500:waiting"
+  run_to(edit shoot, 3100)
+  expect status(edit shoot, "focus.position iris.position actor") == "3540 0 2450"
+
+  tell(edit shoot, ["actor none", "action"])
+  run_to(edit shoot, 1200)
+  tell(edit shoot, ["cut"])
+  expect report(edit shoot, "running cues")
+    == "no one:0:done,rack:1000:done,dim:1000:done,enter:1500:skipped"
+  run_to(edit shoot, 3000)
+  expect status(edit shoot, "focus.position iris.position actor") == "4500 3000 none"
+}
+
+// Sends a line while a cue of every kind is waiting, and names those that it skips.
+fn skipped_by(line: Str) -> Text {
+  var shoot = marked_shoot()
+  tell(edit shoot, [
+    "actor 2000",
+    "cue move 9 move focus 100",
+    "cue pull 9 pull cup",
+    "cue rack 9 pull cup door 900",
+    "cue follow 9 follow 500",
+    "cue iris 9 move iris 100",
+    "cue zoom 9 move zoom 100",
+    "cue place 9 actor 900",
+    "cue walk 9 actor 800 100",
+    "cue cross 9 cross 600 100",
+    "cue take 9 take",
+    "action",
+  ])
+  _ = ask(edit shoot, line)
+  shoot.cue_list.cues.filter(cue => cue.outcome is :skipped).map(cue => cue.name).join(" ")
+}
+
+test skipped_by {
+  "move focus 4500"   => "move pull rack follow"
+  "pull cup"          => "move pull rack follow"
+  "pull cup door 900" => "move pull rack follow"
+  "follow 0"          => "move pull rack follow"
+  "calibrate focus"   => "move pull rack follow"
+  "move iris 5"       => "iris"
+  "calibrate iris"    => "iris"
+  "move zoom 5 100"   => "zoom"
+  "calibrate zoom"    => "zoom"
+  "calibrate"         => "move pull rack follow iris zoom"
+  "stop"              => "move pull rack follow iris zoom"
+  "mount"             => "move pull rack follow iris zoom"
+  "cut"               => "move pull rack follow iris zoom place walk cross take"
+  "mount travel=0"    => ""
+  "move iris 6000 1"  => ""
+  "actor none"        => ""
+  "actor 900 100"     => ""
+  "cross 600 100"     => ""
+  "take"              => ""
+  "mark door"         => ""
+  "unmark cup"        => ""
+  "status"            => ""
+}
+
+test "a cue comes before an order in its own millisecond, and a run ends with its last skip" {
+  var shoot = marked_shoot()
+  tell(edit shoot, ["cue a 5 move iris 100", "cue b 6 move iris 200", "action"])
+  run_to(edit shoot, 5)
+  tell(edit shoot, ["move iris 300"])
+  expect report(edit shoot, "running cues") == "no a:5:done,b:6:skipped"
+  run_to(edit shoot, 100)
+  expect status(edit shoot, "iris.position") == "300"
+}
