@@ -19,6 +19,47 @@ pub type CueList {
   pub readonly started: Int? = none,  // the time of the latest action
 }
 
+// Whether a cue is still to be tried, in a run that's this many milliseconds old.
+pub spec fn Cue.is_due(self, elapsed: Int) -> Bool { @outcome is :waiting and @at == elapsed }
+
+// Whether it's the same cue, whatever has become of it.
+pub spec fn Cue.is_still(self, was: Cue) -> Bool {
+  @name == was.name and @at == was.at and @command == was.command
+}
+
+// Whether just the cues that were due in `before` have been tried since, and `rig` is what comes of
+// sending them to `was`.
+pub spec fn CueList.has_played(self, before: CueList, rig: Rig, was: Rig) -> Bool {
+  @started == before.started
+    and @cues.size == before.cues.size
+    and if @started is some(start) {
+      identical(rig, after_playing(was, before.cues, was.time - start))
+        and every turn, cue in before.cues {
+          @cues[turn].is_still(cue)
+            and @cues[turn].outcome
+              == if cue.is_due(was.time - start) {
+                outcome_of(cue.command, after_playing(was, before.cues[..turn], was.time - start))
+              } else {
+                cue.outcome
+              }
+        }
+    } else {
+      identical(rig, was) and @cues == before.cues
+    }
+}
+
+pub spec fn CueList.has_only_skipped(self, before: CueList) -> Bool {
+  @cues.size == before.cues.size and every turn, was in before.cues {
+    @cues[turn] == was
+      or (was.outcome is :waiting and @cues[turn] == Cue { ..was, outcome: :skipped })
+  }
+}
+
+// The list as a run begins.
+pub spec fn CueList.lined_up(self, now: Int) -> CueList {
+  CueList { cues: @cues.map(cue => Cue { ..cue, outcome: :waiting }), started: now }
+}
+
 pub fn CueList.new() -> CueList { CueList {} }
 
 pub fn CueList.in_playing_order(self) -> List<Cue> { @cues.sorted_by(cue => cue.at) }
@@ -50,6 +91,8 @@ fn CueList.find(self, name: Str) -> Int? { @cues.find_where(cue => cue.name == n
 
 // Starts a run at the rig's time. It plays nothing yet.
 pub fn CueList.start(edit self, rig: Rig) fails Refusal | CueRefusal {
+  claim self == if succeeds { (old self).lined_up(rig.time) } else { old self }
+
   if @is_running() { fail :running }
   if @cues.is_empty() { fail :no_cues }
   for cue in @in_playing_order() {
@@ -77,22 +120,52 @@ fn foreseen_refusal(command: Playable, rig: Rig) -> Refusal? {
 // Plays the cues for the rig's present millisecond. They're all ties, so they go as they were
 // added.
 pub fn CueList.play_due(edit self, edit rig: Rig) {
+  claim @has_played(old self, rig, old rig) and rig.time == old rig.time
+
   started = @started else return
   elapsed = i128(rig.time) - started
-  for edit cue in @cues {
+  for turn, edit cue in @cues {
+    invariant rig.time == old rig.time
+    invariant identical(rig, after_playing(old rig, (old @cues)[..turn], elapsed))
+
+    prove (old @cues)[..turn + 1][..turn] == (old @cues)[..turn] and cue == (old @cues)[turn]
     if cue.outcome is :waiting and cue.at == elapsed {
       cue.outcome = attempt(cue.command, edit rig)
     }
   }
 }
 
+// The rig that comes of sending each cue that's due once, one after another.
+pub spec fn after_playing(rig: Rig, cues: [Cue], elapsed: Int) -> Rig {
+  last = cues.last() else return rig
+  before = after_playing(rig, cues[..cues.size - 1], elapsed)
+  if last.is_due(elapsed) { after_sending(before, last.command) } else { before }
+}
+
+spec fn after_sending(rig: Rig, command: Playable) -> Rig {
+  var next = rig
+  command.play(edit next) catch _ {}
+  next
+}
+
+spec fn outcome_of(command: Playable, rig: Rig) -> Outcome {
+  var next = rig
+  command.play(edit next) catch refusal { return :refused(refusal) }
+  :done
+}
+
 fn attempt(command: Playable, edit rig: Rig) -> Outcome {
+  claim result == outcome_of(command, old rig) and identical(rig, after_sending(old rig, command))
+  claim result is :done | :refused(_) and rig.time == old rig.time
+
   command.play(edit rig) catch refusal { return :refused(refusal) }
   :done
 }
 
 // Skips the waiting cues for the rings that have been taken over.
 pub fn CueList.skip_rings(edit self, is_taken: fn(Ring) -> Bool) {
+  claim @has_only_skipped(old self)
+
   for edit cue in @cues {
     if cue.outcome is :waiting and cue.command.ring() is some(ring) and is_taken(ring) {
       cue.outcome = :skipped
@@ -101,6 +174,8 @@ pub fn CueList.skip_rings(edit self, is_taken: fn(Ring) -> Bool) {
 }
 
 pub fn CueList.skip_all(edit self) {
+  claim @has_only_skipped(old self) and not @is_running()
+
   for edit cue in @cues {
     if cue.outcome is :waiting { cue.outcome = :skipped }
   }

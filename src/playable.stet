@@ -26,6 +26,9 @@ pub fn Playable.ring(self) -> Ring? {
 }
 
 pub fn Playable.play(self, edit rig: Rig) fails Refusal {
+  claim if fails { identical(rig, old rig) }
+  claim rig.time == old rig.time
+
   match self {
     :move(ring, position, duration) => rig.move(ring, position, duration)
     :pull(to, duration) => rig.pull(to, duration)

@@ -5,17 +5,51 @@ import ./refusal { Refusal }
 import ./rig { Rig }
 
 pub type Shoot { pub readonly rig: Rig, pub readonly cue_list: CueList = CueList() }
+  // No cue is left waiting once its millisecond has come.
+  claim every cue in @cue_list.cues {
+    if cue.outcome is :waiting {
+      @cue_list.started is some(start) and @rig.time < start + cue.at
+    }
+  }
 
 pub fn Shoot.new(take rig: Rig) -> Shoot { Shoot { rig } }
 
 // Lets one millisecond pass, and plays the new one's cues before anything can be sent in it.
 pub fn Shoot.tick(edit self) {
+  claim @cue_list.has_played(old @cue_list, @rig, after_a_tick(old @rig))
+
   @rig.tick()
   @cue_list.play_due(edit @rig)
 }
 
+spec fn after_a_tick(rig: Rig) -> Rig {
+  var next = rig
+  next.tick()
+  next
+}
+
 // Carries out a command that was sent.
 pub fn Shoot.obey(edit self, asked: Command) fails Refusal | CueRefusal {
+  claim if fails { identical(self, old self) }
+
+  // An action puts every cue in line, and plays just those at 0.
+  claim if succeeds and asked is :action {
+    @cue_list.has_played((old @cue_list).lined_up(old @rig.time), @rig, old @rig)
+  }
+
+  // During a run, all that a command can do to the list is to skip cues that are waiting.
+  claim if (old @cue_list).is_running() { @cue_list.has_only_skipped(old @cue_list) }
+
+  // Only an action begins a run.
+  claim if asked is not :action {
+    @cue_list.started == old @cue_list.started
+      and ((old @cue_list).is_running() or not @cue_list.is_running())
+  }
+
+  claim if asked is :cut {
+    succeeds and not @cue_list.is_running() and identical(@rig, old @rig)
+  }
+
   match asked {
     :status | :marks | :moments | :cues => {}
     :mount(lens) => @rig.mount(lens)
