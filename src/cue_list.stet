@@ -55,6 +55,10 @@ pub spec fn CueList.has_only_skipped(self, before: CueList) -> Bool {
   }
 }
 
+pub spec fn CueList.is_waiting_for(self, ring: Ring) -> Bool {
+  any cue in @cues { cue.outcome is :waiting and cue.command.ring() == ring }
+}
+
 // The list as a run begins.
 pub spec fn CueList.lined_up(self, now: Int) -> CueList {
   CueList { cues: @cues.map(cue => Cue { ..cue, outcome: :waiting }), started: now }
@@ -121,11 +125,19 @@ fn foreseen_refusal(command: Playable, rig: Rig) -> Refusal? {
 // added.
 pub fn CueList.play_due(edit self, edit rig: Rig) {
   claim @has_played(old self, rig, old rig) and rig.time == old rig.time
+  claim every ring: Ring {
+    (old self).is_waiting_for(ring)
+      or (rig.has_same_orders(ring, old rig) and not @is_waiting_for(ring))
+  }
 
   started = @started else return
   elapsed = i128(rig.time) - started
   for turn, edit cue in @cues {
     invariant rig.time == old rig.time
+    invariant every ring: Ring {
+      (old self).is_waiting_for(ring) or rig.has_same_orders(ring, old rig)
+    }
+
     invariant identical(rig, after_playing(old rig, (old @cues)[..turn], elapsed))
 
     prove (old @cues)[..turn + 1][..turn] == (old @cues)[..turn] and cue == (old @cues)[turn]
@@ -157,6 +169,7 @@ spec fn outcome_of(command: Playable, rig: Rig) -> Outcome {
 fn attempt(command: Playable, edit rig: Rig) -> Outcome {
   claim result == outcome_of(command, old rig) and identical(rig, after_sending(old rig, command))
   claim result is :done | :refused(_) and rig.time == old rig.time
+  claim every ring: Ring { command.ring() == ring or rig.has_same_orders(ring, old rig) }
 
   command.play(edit rig) catch refusal { return :refused(refusal) }
   :done
@@ -165,6 +178,11 @@ fn attempt(command: Playable, edit rig: Rig) -> Outcome {
 // Skips the waiting cues for the rings that have been taken over.
 pub fn CueList.skip_rings(edit self, is_taken: fn(Ring) -> Bool) {
   claim @has_only_skipped(old self)
+  claim every turn, was in old @cues {
+    if was.outcome is :waiting {
+      (@cues[turn].outcome is :skipped) == (was.command.ring() is some(ring) and is_taken(ring))
+    }
+  }
 
   for edit cue in @cues {
     if cue.outcome is :waiting and cue.command.ring() is some(ring) and is_taken(ring) {

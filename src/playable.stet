@@ -18,6 +18,15 @@ pub type Playable =
 
 // The ring that it orders, if any.
 pub fn Playable.ring(self) -> Ring? {
+  claim every ring: Ring {
+    (result == ring)
+      == if self is :move(moved, _, _) {
+        moved == ring
+      } else {
+        ring is :focus and self is :pull(_, _) | :pull_between(_, _, _) | :follow(_)
+      }
+  }
+
   match self {
     :move(ring, _, _) => ring
     :pull(_, _) | :pull_between(_, _, _) | :follow(_) => :focus
@@ -28,6 +37,7 @@ pub fn Playable.ring(self) -> Ring? {
 pub fn Playable.play(self, edit rig: Rig) fails Refusal {
   claim if fails { identical(rig, old rig) }
   claim rig.time == old rig.time
+  claim every ring: Ring { @ring() == ring or rig.has_same_orders(ring, old rig) }
 
   match self {
     :move(ring, position, duration) => rig.move(ring, position, duration)

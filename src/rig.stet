@@ -136,6 +136,19 @@ spec fn Rig.changed_only(self, changed: Ring, before: Rig) -> Bool {
     and every ring: Ring { ring == changed or @motor(ring) == before.motor(ring) }
 }
 
+// Whether a ring has had no order since `before`. A follower may have lost its subject.
+pub spec fn Rig.has_same_orders(self, ring: Ring, before: Rig) -> Bool {
+  @motor(ring) == before.motor(ring) and (ring != :focus or @plan.orders() == before.plan.orders())
+}
+
+spec fn Plan.orders(self) -> Plan {
+  if self is :follow(follower) {
+    :follow(Follower { ..follower, has_someone: false })
+  } else {
+    self
+  }
+}
+
 // Whether two places are within the 10 mm that the actor could cover between two readings.
 spec fn is_beside(a: Distance?, b: Distance?) -> Bool {
   a is some(first) and b is some(second) and (first - second).abs() <= 10

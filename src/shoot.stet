@@ -1,6 +1,7 @@
 // The rig and its cue list. Every command and every millisecond reaches the rig through here.
 import ./command { Command }
 import ./cue_list { CueList, CueRefusal }
+import ./lens { Ring }
 import ./refusal { Refusal }
 import ./rig { Rig }
 
@@ -18,6 +19,13 @@ pub fn Shoot.new(take rig: Rig) -> Shoot { Shoot { rig } }
 pub fn Shoot.tick(edit self) {
   claim @cue_list.has_played(old @cue_list, @rig, after_a_tick(old @rig))
 
+  // Once no cue is waiting for a ring, it goes on just as it would with no cue list.
+  claim every ring: Ring {
+    if not (old @cue_list).is_waiting_for(ring) {
+      @rig.has_same_orders(ring, after_a_tick(old @rig)) and not @cue_list.is_waiting_for(ring)
+    }
+  }
+
   @rig.tick()
   @cue_list.play_due(edit @rig)
 }
@@ -26,6 +34,13 @@ spec fn after_a_tick(rig: Rig) -> Rig {
   var next = rig
   next.tick()
   next
+}
+
+spec fn is_order_for(asked: Command, ring: Ring) -> Bool {
+  asked is :stop | :mount(_)
+    or (asked is :calibrate(rings) and rings.has(ring))
+    or (asked is :play(:move(moved, _, _)) and moved == ring)
+    or (asked is :play(:pull(_, _) | :pull_between(_, _, _) | :follow(_)) and ring is :focus)
 }
 
 // Carries out a command that was sent.
@@ -44,6 +59,19 @@ pub fn Shoot.obey(edit self, asked: Command) fails Refusal | CueRefusal {
   claim if asked is not :action {
     @cue_list.started == old @cue_list.started
       and ((old @cue_list).is_running() or not @cue_list.is_running())
+  }
+
+  // An order that's accepted leaves no cue waiting for its rings, and skips no other.
+  claim every ring: Ring {
+    if succeeds and is_order_for(asked, ring) { not @cue_list.is_waiting_for(ring) }
+  }
+
+  claim every turn, was in old @cue_list.cues {
+    if was.outcome is :waiting
+        and asked is not :cut
+        and not (was.command.ring() is some(ring) and is_order_for(asked, ring)) {
+      @cue_list.cues[turn] == was
+    }
   }
 
   claim if asked is :cut {
