@@ -18,6 +18,9 @@ pub type CueList {
   pub readonly cues: List<Cue> = [],  // in the order that they were added, which settles ties
   pub readonly started: Int? = none,  // the time of the latest action
 }
+  claim every i, a in @cues {
+    every j, b in @cues { i == j or a.name != b.name }
+  }
 
 // Whether a cue is still to be tried, in a run that's this many milliseconds old.
 pub spec fn Cue.is_due(self, elapsed: Int) -> Bool { @outcome is :waiting and @at == elapsed }
@@ -66,12 +69,25 @@ pub spec fn CueList.lined_up(self, now: Int) -> CueList {
 
 pub fn CueList.new() -> CueList { CueList {} }
 
-pub fn CueList.in_playing_order(self) -> List<Cue> { @cues.sorted_by(cue => cue.at) }
+pub fn CueList.in_playing_order(self) -> List<Cue> {
+  claim is_permutation(result, @cues)
+
+  @cues.sorted_by(cue => cue.at)
+}
 
 pub fn CueList.is_running(self) -> Bool { @cues.any(cue => cue.outcome is :waiting) }
 
 // Adds a cue, or replaces the one that has this name.
 pub fn CueList.store(edit self, name: Str, at: Millis, command: Playable) fails Refusal {
+  spec is_new = every cue in old @cues { cue.name != name }
+  claim succeeds == (not (old self).is_running() and (not is_new or (old @cues).size < 32))
+  claim if succeeds and is_new { @cues == old @cues + [Cue { name, at, command }] }
+  claim if succeeds and not is_new {
+    @cues.size == (old @cues).size and every turn, was in old @cues {
+      @cues[turn] == if was.name == name { Cue { name, at, command } } else { was }
+    }
+  }
+
   if @is_running() { fail :running }
   if @find(name) is some(turn) {
     @cues[turn] = Cue { name, at, command }
@@ -96,22 +112,39 @@ fn CueList.find(self, name: Str) -> Int? { @cues.find_where(cue => cue.name == n
 // Starts a run at the rig's time. It plays nothing yet.
 pub fn CueList.start(edit self, rig: Rig) fails Refusal | CueRefusal {
   claim self == if succeeds { (old self).lined_up(rig.time) } else { old self }
+  claim succeeds
+    == (not (old self).is_running()
+      and not (old @cues).is_empty()
+      and every cue in old @cues { not would_waste_a_take(cue.command, rig) })
 
   if @is_running() { fail :running }
   if @cues.is_empty() { fail :no_cues }
-  for cue in @in_playing_order() {
+  in_order = @in_playing_order()
+  for place, cue in in_order {
+    invariant every earlier in in_order[..place] { not would_waste_a_take(earlier.command, rig) }
+
     if foreseen_refusal(cue.command, rig) is some(refusal) {
       fail CueRefusal { name: cue.name, refusal }
     }
   }
 
+  prove every cue in @cues { in_order.has(cue) }
+  prove every cue in @cues { not would_waste_a_take(cue.command, rig) }
   @started = rig.time
   for edit cue in @cues { cue.outcome = :waiting }
+}
+
+spec fn would_waste_a_take(command: Playable, rig: Rig) -> Bool {
+  outcome_of(command, rig) is :refused(refusal)
+    and (refusal is :uncalibrated | :no_such_mark | :too_close | :past_stop
+      or (refusal is :too_fast and command is :pull_between(_, _, _)))
 }
 
 // Tries a command on a copy of the rig, and returns its refusal if that would waste a take. The
 // others depend on where the rings and the people will be at the cue's moment.
 fn foreseen_refusal(command: Playable, rig: Rig) -> Refusal? {
+  claim (result is not none) == would_waste_a_take(command, rig)
+
   var rehearsal = copy rig
   :refused(refusal) = attempt(command, edit rehearsal) else return none
   match refusal {
@@ -154,7 +187,7 @@ pub spec fn after_playing(rig: Rig, cues: [Cue], elapsed: Int) -> Rig {
   if last.is_due(elapsed) { after_sending(before, last.command) } else { before }
 }
 
-spec fn after_sending(rig: Rig, command: Playable) -> Rig {
+pub spec fn after_sending(rig: Rig, command: Playable) -> Rig {
   var next = rig
   command.play(edit next) catch _ {}
   next

@@ -1,6 +1,6 @@
 // The rig and its cue list. Every command and every millisecond reaches the rig through here.
 import ./command { Command }
-import ./cue_list { CueList, CueRefusal }
+import ./cue_list { CueList, CueRefusal, after_sending }
 import ./lens { Ring }
 import ./refusal { Refusal }
 import ./rig { Rig }
@@ -46,6 +46,15 @@ spec fn is_order_for(asked: Command, ring: Ring) -> Bool {
 // Carries out a command that was sent.
 pub fn Shoot.obey(edit self, asked: Command) fails Refusal | CueRefusal {
   claim if fails { identical(self, old self) }
+
+  // A command does the same to the rig whether it's sent or cued.
+  claim if asked is :play(playable) { identical(@rig, after_sending(old @rig, playable)) }
+
+  // Only cue and uncue change what's stored.
+  claim if asked is not :cue(_, _, _) | :uncue(_) | :uncue_all {
+    @cue_list.cues.size == (old @cue_list).cues.size
+      and every turn, was in old @cue_list.cues { @cue_list.cues[turn].is_still(was) }
+  }
 
   // An action puts every cue in line, and plays just those at 0.
   claim if succeeds and asked is :action {
