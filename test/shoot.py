@@ -68,6 +68,21 @@ def shoot():
     for number in range(10_000):
         ask(f"{number} marks".ljust(1024))
 
+    # A full list with the longest names is reported in one packet, at the longest times and then
+    # with the longest code.
+    for i in range(32):
+        ask(f"cue cue{i:09} 86400000 pull {names[i]} {names[39]} 86400000")
+    ask("action")
+    for _ in range(1000):
+        assert ask("cues")["cues"].count(":waiting") == 32
+    ask("cut")
+    for i in range(32):
+        ask(f"cue cue{i:09} {300 + i} cross 600 400")
+    ask("action")
+    sleep(340)
+    report = ask(f"{2**63 - 1} cues")
+    assert (report["running"], report["cues"].count(":too_many_people")) == ("no", 32), report
+
     assert ask("status")["focus.stalls"] == "2"
     assert ask("mount") and ask("status")["focus.state"] == "uncalibrated"
 
