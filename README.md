@@ -3,7 +3,7 @@
 A UDP server that simulates a lens with focus, iris and zoom motors, so that a film crew can try a
 focus controller without the lens. It finds the end stops, takes up gear slack, maps positions to
 distances from your marks, pulls focus over a set time and follows a rangefinder. Replies say what's
-sharp, and when the actor wasn't.
+sharp, and when the actor wasn't. A scene can be stored as a list of cues, and replayed exactly.
 
 ## Try it
 
@@ -32,6 +32,25 @@ The last reply shows that the actor was never soft (its time will differ):
 
     ok time=12034 focus=1518 near=1475 far=1563 eta=0 actor=1500 soft=no soft_moments=0 soft_ms=0 moments=none
 
+To get the same take every time, store the scene. Its first cues put the actor and the lens back,
+and `take` is cued for when they've settled:
+
+```bash
+say cue place 0 actor 2450
+say cue open 0 move iris 0
+say cue wide 0 move zoom 0
+say cue preset 0 pull door gate 200   # Always from the same side, so the slack is the same too.
+say cue roll 1000 take
+say cue track 1000 follow 500
+say cue walk 2000 actor 1500 2000
+say cue extra 2500 cross 800 400
+
+say action; sleep 5; say cues; say moments
+say action; sleep 5; say cues; say moments   # Only the times differ.
+```
+
+Leave out `track` to have your own controller keep the actor sharp.
+
 Anyone who can reach the port can command the rig, and replies are larger than requests, so listen
 only on this machine or on the crew's own network. Nothing is saved.
 
@@ -58,6 +77,11 @@ steps from the low end stop. A motor takes up to 10 steps a millisecond.
 | `take` | Starts a new take, which clears the soft moments, so ask for the old ones first. |
 | `moments` | Adds `moments=FIRST-LAST,…`, the times of the take's latest 40 soft moments. |
 | `status` | Adds the state of the rangefinder, the lens and the motors. |
+| `cue NAME AT COMMAND` | Stores a `move`, `pull`, `follow`, `actor`, `cross` or `take` for AT after `action`, in place of any cue with that name. Only its wording is checked now. There's room for 32. |
+| `uncue NAME` | Erases a cue, and `uncue *` erases them all. Nothing else does. |
+| `action` | Starts a run of the cues. |
+| `cut` | Skips every waiting cue. Whatever is turning, following, walking or crossing carries on. |
+| `cues` | Adds `running=yes\|no started=TIME cues=NAME:AT:OUTCOME,…`, in playing order. |
 
 When following starts, and whenever the rangefinder reads nothing, there's nobody to follow. Then
 `subject` stays as it was, and the ring only finishes the turn that it was making, until someone has
@@ -68,6 +92,26 @@ A command may begin with a number, as in `17 pull door 500`, and then its reply 
 upward, and if no reply comes, send the same datagram again. A repeat of your latest command gets
 the first reply and isn't carried out again, and an older one gets `error stale`. The server
 remembers that for each address and port, until 10 seconds after the latest command last arrived.
+
+## Runs
+
+Each cue is carried out when exactly AT milliseconds have passed, as if it had arrived first in that
+millisecond, so those at 0 come before the reply to `action`. Ties go in the order that they were
+added, and a replaced cue keeps its turn. Marks are looked up when the cue is played. A cue that's
+refused changes nothing, and the run goes on. It lasts while any cue is waiting, and until then
+`cue`, `uncue` and `action` are refused as `running`.
+
+`action` is `no_cues` on an empty list. It's also refused if a cue would now be `uncalibrated`,
+`no_such_mark`, `too_close` or `past_stop`, or is a `pull FROM TO TIME` that's `too_fast`. The reply
+names the first such cue, as in `error no_such_mark preset: this lens has no mark with that name`.
+
+The hand wins. A `move`, `pull`, `follow` or `calibrate` that's sent and accepted during a run skips
+every waiting cue for the rings that it orders, and `stop` and `mount` do so for all three. Cues for
+`actor`, `cross` and `take` still play.
+
+In the reply to `cues`, `started` is the `time` of the latest accepted `action`, so `moments` can be
+matched to cues. It and the list may be `none`. An outcome is `unplayed` for a new or replaced cue,
+`waiting`, `done`, `skipped`, or the code that refused it, and stays until the next accepted `action`.
 
 ## Replies
 
@@ -106,6 +150,8 @@ reply is `ok` and these fields. It comes at once, without waiting for a motor.
   even if its sender has been polling without numbers.
 - A pull keeps to its schedule, so with a lot of slack it starts unevenly. With `slack=1000`, the
   ring can wait for 100 ms, and then hurries to where it should be.
+- `action` puts nothing back, so two takes are alike only if the first cues do. No cue can remove a
+  passer-by, so let any that are left finish crossing before the take.
 
 ## What's proved
 
@@ -162,23 +208,36 @@ they've been there for the delay.
 - Every millisecond that ends with the actor outside them is added to `soft_ms`, and no other is.
   Only `take` clears it. Counting and listing the moments of a whole take are only tested.
 
+**Cues**
+- A cue is stored just when there's no run, and there's room or it replaces one, whose turn it keeps.
+  Only `cue` and `uncue` change what's stored. That `uncue` erases the right one is only tested.
+- `action` is accepted just when there's no run, there are cues, and none would now get one of the
+  refusals under Runs. Which cue a refusal names is only tested.
+- In a run, every cue is tried just once, at its exact millisecond and with ties in their turns, or
+  else is skipped. It does to the rig what the same command would if it were sent, and its outcome
+  is what became of it. Sorting and wording the reply to `cues` are only tested.
+- Once a ring has been ordered or stopped by hand, no cue is left waiting for it, and no later cue of
+  that run orders it. A cue is skipped only by such an order for its ring, or by `cut`.
+
 **Commands**
 - A numbered command isn't carried out if that number or a higher one is remembered from its sender,
   and any other command is tried just once. A number is remembered for 10 seconds from its latest
   copy, unless a flood of other senders pushes it out. That this takes 10,000 of them, and that a
   repeat gets the first reply, are only tested.
-- A refusal leaves the rig as it was.
+- A refusal leaves the rig and the cue list as they were.
 
 Also only tested: the socket and the clock, reading a datagram as a number and a command, calling
-the right part of the rig for any but `move` and `stop`, wording replies, the even speed of a pull,
-and the path of the actor's walk. The lens's curves use floats, and their range is checked at run
-time. test/shoot.py runs the built server in real time.
+the right part of the rig or the cue list for any but `move`, `stop` and `cut`, wording replies, the
+even speed of a pull, and the path of the actor's walk. The lens's curves use floats, and their range
+is checked at run time. src/cue_list.tests compares drawn runs with a slow model, and test/shoot.py
+runs the built server in real time.
 
 ## The code
 
 | In src/ | |
 |-|-|
 | main, protocol, senders, command, reply, refusal | The socket, the clock and the protocol. |
+| shoot, cue_list, playable | The rig with its cue list, and the commands that can be cued. |
 | rig | The whole simulation, a millisecond at a time. |
 | motor, scale, follower, soft_log | The controller, which works from motor loads, marks and readings, and its log. |
 | lens, gear, stage, optics, ramp | The simulated world. |

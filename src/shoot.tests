@@ -1,4 +1,4 @@
-import ./helpers { ask, field, outcome, pass, set_marks, status, tell }
+import ./helpers { ask, calibrated_rig, field, outcome, pass, set_marks, status, tell }
 
 // A prime lens with cup at 711 mm and door at 2,457 mm, where focus is.
 fn marked_shoot() -> Shoot {
@@ -396,4 +396,37 @@ test "a cue comes before an order in its own millisecond, and a run ends with it
   expect report(edit shoot, "running cues") == "no a:5:done,b:6:skipped"
   run_to(edit shoot, 100)
   expect status(edit shoot, "iris.position") == "300"
+}
+
+// Plays README.md's scene, and returns what the camera sees in each millisecond of its take.
+fn readme_take(beforehand: [Str]) -> List<Text> {
+  var rig = calibrated_rig()
+  set_marks(edit rig, [("cup", 1500), ("door", 3000), ("gate", 4500)])
+  tell(edit rig, beforehand)
+  pass(edit rig, 700)
+  var shoot = Shoot(rig), seen = List<Text>()
+  tell(edit shoot, [
+    "cue place 0 actor 2450",
+    "cue open 0 move iris 0",
+    "cue wide 0 move zoom 0",
+    "cue preset 0 pull door gate 200",
+    "cue roll 1000 take",
+    "cue track 1000 follow 500",
+    "cue walk 2000 actor 1500 2000",
+    "cue extra 2500 cross 800 400",
+    "action",
+  ])
+  for ms in 1000..=4500 {
+    run_to(edit shoot, ms)
+    seen.push(ask(edit shoot, "moments").words().list()[2..10].join(" "))
+  }
+
+  expect report(edit shoot, "cues").count(":done") == 8
+  seen
+}
+
+test "README.md's scene gives the same take, wherever the lens and the actor were left" {
+  first = readme_take([])
+  expect readme_take(["move focus 6000", "move iris 6000", "move zoom 6000"]) == first
+  expect readme_take(["actor 500", "follow 0", "actor 900 5000", "cross 700 1000"]) == first
 }
