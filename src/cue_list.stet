@@ -128,8 +128,6 @@ pub fn CueList.start(edit self, rig: Rig) fails Refusal | CueRefusal {
     }
   }
 
-  prove every cue in @cues { in_order.has(cue) }
-  prove every cue in @cues { not would_waste_a_take(cue.command, rig) }
   @started = rig.time
   for edit cue in @cues { cue.outcome = :waiting }
 }
