@@ -1,7 +1,10 @@
 # Notes
 
 ## Open questions about the spec
-None.
+- What should an eased move do when its curve is too fast for the motor? The ticket doesn't say. At
+  its halfway point it turns twice as fast as an even one, and a motor has only 10 steps a
+  millisecond. For now it's refused as `too_fast`, since it would otherwise leave its curve or end
+  late, against rule 4. So 3,000 steps take at least 600 ms with `ease`, and 304 ms without.
 
 ## Rules that must always hold
 1. A calibrated motor never drives past its end stops.
@@ -20,6 +23,10 @@ None.
 10. In a run, every cue is tried just once, at its exact millisecond and in order, or else is
     reported as skipped.
 11. Once a ring has been ordered or stopped by hand during a run, no later cue of that run orders it.
+12. An eased ring never turns back, and never overshoots where it was sent. In `pull FROM TO TIME
+    ease`, that goes for the hurry to FROM and for the timed part, each by itself.
+13. Every command that was accepted before there was `ease` does just what it did. So a turn without
+    the word is never eased, and a mark may still be called `ease`.
 
 ## Other rules
 - Calibrating again first forgets the old calibration, so that motor touches its stops. The marks
@@ -28,7 +35,8 @@ None.
 - A position beyond a stop, or a distance nearer than the lens can focus, is refused. But a followed
   actor who comes too close leaves the ring at its stop, and is flagged soft.
 - A timed move is refused if the motor couldn't make it with all of the slack in its way. The ring
-  turns at an even speed, once it has made up for the slack.
+  turns at an even speed, or on its curve if it's eased, once it has made up for the slack.
+- In `pull A B ease`, B is always read as a TIME, so anything else there is `bad_time`.
 - A new move or pull replaces that motor's last one. Moving, pulling or calibrating focus ends
   following, and so does changing the lens.
 - Focus counts as moving for the whole of `pull FROM TO TIME`, even at the moment that it's at FROM.
