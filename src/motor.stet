@@ -2,7 +2,7 @@
 // step. It's just the claims that look at the gear itself.
 import ./gear { Direction, Gear }
 import ./lens { Steps }
-import ./ramp { Millis, Ramp }
+import ./ramp { Curve, Millis, Ramp }
 
 pub const steps_per_ms = 10
 
@@ -14,6 +14,7 @@ pub data Move {
   goal: Steps,
   length: Steps,
   ramp: Ramp,
+  curve: Curve,
   is_going_home: Bool = false,  // It's the last part of a calibration.
 }
 
@@ -30,7 +31,7 @@ pub type Motor { pub readonly gear: Gear, pub readonly state: State = :uncalibra
 
   // There's always time enough for what's left of a move, slack included.
   claim if @state is :calibrated(known, move) {
-    move.length <= steps_per_ms * move.ramp.duration
+    at_top_speed(move.length, move.curve) <= steps_per_ms * move.ramp.duration
       and known.steps_to(move.goal) <= steps_per_ms * move.ramp.time_left
   }
 
@@ -62,7 +63,8 @@ spec fn is_true_of(state: State, gear: Gear) -> Bool {
 
 // Whether this move is just starting, and has only the time that it needs at full speed.
 pub spec fn Move.is_hurried(self, gear: Gear) -> Bool {
-  @length == (@goal - gear.position).abs()
+  @curve is :even
+    and @length == (@goal - gear.position).abs()
     and @ramp.time_left == @ramp.duration
     and @ramp.duration == gear.steps_to(@goal).ceil_div(10)
 }
@@ -118,25 +120,28 @@ pub fn Motor.calibrate(edit self) {
   if not @is_calibrating() { @state = :finding_low_stop(0) }
 }
 
-// Starts a move in place of any other. If `duration` is too short, it goes as fast as it can.
-pub fn Motor.move_to(edit self, goal: Steps, duration: Millis = 0) {
+// Starts a move in place of any other. If `duration` is too short, it goes as fast as its curve
+// allows.
+pub fn Motor.move_to(edit self, goal: Steps, duration: Millis = 0, curve: Curve = :even) {
   proved require @state is :calibrated(known, _) and goal <= known.travel
-  claim @state is :calibrated(_, move) and move.goal == goal
+  claim @state is :calibrated(_, move) and move.goal == goal and move.curve == curve
   claim if old @state is :calibrated(known, _)
-      and duration >= known.least_time(known.position, goal) {
+      and duration >= known.least_time(known.position, goal, curve) {
     @state is :calibrated(_, move) and move.ramp.time_left == duration
   }
 
-  claim if duration == 0 { @state is :calibrated(_, move) and move.is_hurried(@gear) }
+  claim if duration == 0 and curve is :even {
+    @state is :calibrated(_, move) and move.is_hurried(@gear)
+  }
 
   :calibrated(known, _) = @state else never
-  @state = :calibrated(known, known.plan(goal, duration))
+  @state = :calibrated(known, known.plan(goal, duration, curve))
 }
 
 // Halts the motor where it is. A calibration that hasn't finished is abandoned.
 pub fn Motor.stop(edit self) {
   @state = match @state {
-    :calibrated(known, _) => :calibrated(known, known.plan(known.position, 0))
+    :calibrated(known, _) => :calibrated(known, known.plan(known.position, 0, :even))
     :uncalibrated | :finding_low_stop(_) | :finding_high_stop(_, _, _) => :uncalibrated
   }
 }
@@ -147,6 +152,7 @@ pub fn Motor.tick(edit self) {
     @state is :calibrated(_, now)
       and now.goal == was.goal
       and now.length == was.length
+      and now.curve == was.curve
       and now.ramp.time_left == max(was.ramp.time_left - 1, 0)
   }
 
@@ -189,7 +195,7 @@ fn Motor.feel_for_stops(edit self) {
       :turning => @state = :finding_high_stop(home, slack, travel + 1)
       :stalled => {
         known = Reckoning { travel, slack, position: travel, play: slack }
-        @state = :calibrated(known, Move { ..known.plan(home, 0), is_going_home: true })
+        @state = :calibrated(known, Move { ..known.plan(home, 0, :even), is_going_home: true })
       }
     }
     :uncalibrated | :calibrated(_, _) => {}
@@ -202,7 +208,7 @@ fn drive(edit gear: Gear, take known: Reckoning, take move: Move) -> State {
   proved require move.goal <= known.travel
 
   move.ramp.tick()
-  held_back = move.ramp.share_left(u32(move.length))
+  held_back = move.ramp.share_left(u32(move.length), move.curve)
   for _ in 0..steps_per_ms {
     if known.steps_to(move.goal) <= held_back { break }
     direction: Direction = if known.position < move.goal { :up } else { :down }
@@ -228,13 +234,25 @@ fn Reckoning.steps_to(self, goal: Steps) -> Int {
   if goal < @position { @position - goal + @play } else { 0 }
 }
 
-fn Reckoning.plan(self, goal: Steps, duration: Millis) -> Move {
-  needed = @steps_to(goal).ceil_div(steps_per_ms)
-  Move { goal, length: (goal - @position).abs(), ramp: Ramp(max(duration, needed)) }
+fn Reckoning.plan(self, goal: Steps, duration: Millis, curve: Curve) -> Move {
+  length = (goal - @position).abs()
+  needed = max(@steps_to(goal), at_top_speed(length, curve)).ceil_div(steps_per_ms)
+  Move { goal, length, ramp: Ramp(max(duration, needed)), curve }
+}
+
+// How far a ring would go if it kept the top speed of a move for all of its time.
+fn at_top_speed(length: Steps, curve: Curve) -> Int {
+  match curve {
+    :even => length
+    :eased => 2 * length
+  }
 }
 
 // The shortest time in which a move can be promised. It allows for all of the slack, so that a
-// pull that works in rehearsal also works when the motor last turned the other way.
-pub fn Reckoning.least_time(self, from: Steps, to: Steps) -> Int {
-  if from == to { 0 } else { ((to - from).abs() + @slack).ceil_div(steps_per_ms) }
+// pull that works in rehearsal also works when the motor last turned the other way. And the motor
+// has to keep up with the steepest part of the curve, or it might fall behind and end late.
+pub fn Reckoning.least_time(self, from: Steps, to: Steps, curve: Curve) -> Int {
+  length = (to - from).abs()
+  if length == 0 { return 0 }
+  max(length + @slack, at_top_speed(length, curve)).ceil_div(steps_per_ms)
 }

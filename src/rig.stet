@@ -52,7 +52,7 @@ pub type Rig {
   claim if @plan is :then_pull(to, duration) {
     @motors[Int(Ring.focus)].state is :calibrated(known, move)
       and to <= known.travel
-      and duration >= known.least_time(move.goal, to)
+      and duration >= known.least_time(move.goal, to, :even)
   }
 
   claim if @plan is :follow(_) { @motors[Int(Ring.focus)].state is :calibrated(_, _) }
@@ -365,7 +365,7 @@ fn Rig.reckoning(self, ring: Ring) -> Reckoning fails Refusal {
 }
 
 fn check_time(known: Reckoning, from: Steps, to: Steps, duration: Millis?) fails Refusal {
-  if duration is some(allowed) and allowed < known.least_time(from, to) { fail :too_fast }
+  if duration is some(allowed) and allowed < known.least_time(from, to, :even) { fail :too_fast }
 }
 
 // Names the focus ring's position. With no distance from a tape measure, it reads the barrel.
