@@ -2,7 +2,7 @@
 import ./lens { Lens, Ring, Steps, Travel }
 import ./optics { Aperture, Distance, FocalLength, infinity }
 import ./playable { Playable }
-import ./ramp { Millis }
+import ./ramp { Curve, Millis, Timing }
 import ./refusal { Refusal }
 import ./scale { Target }
 
@@ -67,11 +67,16 @@ fn parse_playable(words: [Str]) -> Playable fails Refusal {
   match words {
     ["move", ring, position] => :move(parse_ring(ring), parse_position(position), none)
     ["move", ring, position, time] =>
-      :move(parse_ring(ring), parse_position(position), parse_time(time))
+      :move(parse_ring(ring), parse_position(position), parse_timing(time, :even))
+    ["move", ring, position, time, "ease"] =>
+      :move(parse_ring(ring), parse_position(position), parse_timing(time, :eased))
     ["pull", to] => :pull(parse_target(to), none)
-    ["pull", to, time] => :pull(parse_target(to), parse_time(time))
+    ["pull", to, time] => :pull(parse_target(to), parse_timing(time, :even))
+    ["pull", to, time, "ease"] => :pull(parse_target(to), parse_timing(time, :eased))
     ["pull", from, to, time] =>
-      :pull_between(parse_target(from), parse_target(to), parse_time(time))
+      :pull_between(parse_target(from), parse_target(to), parse_timing(time, :even))
+    ["pull", from, to, time, "ease"] =>
+      :pull_between(parse_target(from), parse_target(to), parse_timing(time, :eased))
     ["follow", delay] => :follow(parse_time(delay))
     ["actor", "none"] => :place_actor(none)
     ["actor", distance] => :place_actor(parse_distance(distance))
@@ -88,6 +93,10 @@ fn parse_position(word: Str) -> Int fails Refusal { word.to_int() else fail :bad
 
 fn parse_time(word: Str) -> Millis fails Refusal {
   Millis.of(word.parse_digits(10) else fail :bad_time) else fail :bad_time
+}
+
+fn parse_timing(word: Str, curve: Curve) -> Timing fails Refusal {
+  Timing { duration: parse_time(word), curve }
 }
 
 fn parse_distance(word: Str) -> Distance fails Refusal {

@@ -1,15 +1,15 @@
 // The commands that a scene is made of, which do the same whether they're sent or cued.
 import ./lens { Ring }
 import ./optics { Distance }
-import ./ramp { Millis }
+import ./ramp { Millis, Timing }
 import ./refusal { Refusal }
 import ./rig { Rig }
 import ./scale { Target }
 
 pub type Playable =
-  | move(Ring, position: Int, duration: Millis?)
-  | pull(to: Target, duration: Millis?)
-  | pull_between(from: Target, to: Target, duration: Millis)
+  | move(Ring, position: Int, Timing?)
+  | pull(to: Target, Timing?)
+  | pull_between(from: Target, to: Target, Timing)
   | follow(delay: Millis)
   | place_actor(Distance?)
   | walk_actor(to: Distance, duration: Millis)
@@ -40,9 +40,9 @@ pub fn Playable.play(self, edit rig: Rig) fails Refusal {
   claim every ring: Ring { @ring() == ring or rig.has_same_orders(ring, old rig) }
 
   match self {
-    :move(ring, position, duration) => rig.move(ring, position, duration)
-    :pull(to, duration) => rig.pull(to, duration)
-    :pull_between(from, to, duration) => rig.pull_between(from, to, duration)
+    :move(ring, position, timing) => rig.move(ring, position, timing)
+    :pull(to, timing) => rig.pull(to, timing)
+    :pull_between(from, to, timing) => rig.pull_between(from, to, timing)
     :follow(delay) => rig.follow(delay)
     :place_actor(distance) => rig.place_actor(distance)
     :walk_actor(to, duration) => rig.walk_actor(to, duration)

@@ -87,8 +87,8 @@ fn run(edit shoot: Shoot, asked: command.Command) -> Text fails Refusal | CueRef
   }
 
   // A timed move takes its time, on every ring.
-  claim if succeeds and asked is :play(:move(ring, position, duration)) {
-    is_heading_for(shoot.rig.motor(ring), position, duration)
+  claim if succeeds and asked is :play(:move(ring, position, timing)) {
+    is_heading_for(shoot.rig.motor(ring), position, timing?.duration)
   }
 
   shoot.obey(asked)

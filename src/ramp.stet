@@ -6,6 +6,8 @@ pub type Millis = Int where 0 <= it <= 86_400_000
 // An eased change gathers speed for the first half of its time, and loses it in the second.
 pub type Curve = even | eased
 
+pub data Timing { duration: Millis, curve: Curve }
+
 pub type Ramp { pub readonly duration: Millis, pub readonly time_left: Millis }
   where time_left <= duration
 

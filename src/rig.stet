@@ -4,7 +4,7 @@ import ./gear { Gear }
 import ./lens { Lens, Ring, Steps }
 import ./motor { Motor, Reckoning }
 import ./optics { Distance, Setting, infinity }
-import ./ramp { Millis }
+import ./ramp { Millis, Timing }
 import ./refusal { Refusal }
 import ./scale { Point, Scale, Target }
 import ./soft_log { SoftLog }
@@ -17,7 +17,7 @@ const settling_ms = 100
 // What the focus motor is to do, beyond finishing its move.
 type Plan =
   | nothing
-  | then_pull(to: Steps, duration: Millis)  // It's on its way to the start of a pull.
+  | then_pull(to: Steps, Timing)  // It's on its way to the start of a pull.
   | follow(Follower)
 
 // Leaves nobody to follow. The subject's distance stays as it was.
@@ -49,10 +49,10 @@ pub type Rig {
   claim @scale.travel == @lens.travel and @scale.close_focus == @lens.close_focus
 
   // A pull that's waiting to start is still possible in its time.
-  claim if @plan is :then_pull(to, duration) {
+  claim if @plan is :then_pull(to, timing) {
     @motors[Int(Ring.focus)].state is :calibrated(known, move)
       and to <= known.travel
-      and duration >= known.least_time(move.goal, to, :even)
+      and timing.duration >= known.least_time(move.goal, to, timing.curve)
   }
 
   claim if @plan is :follow(_) { @motors[Int(Ring.focus)].state is :calibrated(_, _) }
@@ -203,55 +203,55 @@ pub fn Rig.calibrate(edit self, ring: Ring) {
   @motors[Int(ring)].calibrate()
 }
 
-// Turns a ring to a position. With no duration, it goes as fast as it can.
-pub fn Rig.move(edit self, ring: Ring, position: Int, duration: Millis?) fails Refusal {
+// Turns a ring to a position. With no timing, it goes as fast as it can.
+pub fn Rig.move(edit self, ring: Ring, position: Int, timing: Timing?) fails Refusal {
   claim if fails { identical(self, old self) }
   claim succeeds
     == ((old self).is_calibrated(ring)
       and 0 <= position <= @lens.travel
-      and is_long_enough(duration, @lens, (old self).motor(ring).gear.position, position))
+      and is_long_enough(timing, @lens, (old self).motor(ring).gear.position, position))
 
-  claim if succeeds { is_heading_for(@motor(ring), position, duration) }
+  claim if succeeds { is_heading_for(@motor(ring), position, timing?.duration) }
   claim if succeeds and ring is :focus { @plan is :nothing }
   claim @changed_only(ring, old self)
 
   known = @reckoning(ring)
   if not (0 <= position <= known.travel) { fail :past_stop }
-  check_time(known, known.position, position, duration)
+  check_time(known, known.position, position, timing)
   if ring is :focus { @plan = :nothing }
-  @motors[Int(ring)].move_to(position, duration else 0)
+  @motors[Int(ring)].move_to(position, timing?.duration else 0, timing?.curve else :even)
 }
 
 // Pulls focus from wherever it is now.
-pub fn Rig.pull(edit self, to: Target, duration: Millis?) fails Refusal {
+pub fn Rig.pull(edit self, to: Target, timing: Timing?) fails Refusal {
   claim if fails { identical(self, old self) }
   claim succeeds
     == ((old self).is_calibrated(:focus)
       and @scale.locate(to) returns end
-      and is_long_enough(duration, @lens, (old self).motor(:focus).gear.position, end))
+      and is_long_enough(timing, @lens, (old self).motor(:focus).gear.position, end))
 
   claim if succeeds {
-    @plan is :nothing and is_heading_for(@motor(:focus), @scale.locate(to), duration)
+    @plan is :nothing and is_heading_for(@motor(:focus), @scale.locate(to), timing?.duration)
   }
 
   claim @changed_only(:focus, old self)
 
   _ = @reckoning(:focus)  // This is the refusal to give first, since it's why marks are missing.
-  @move(:focus, @scale.locate(to), duration)
+  @move(:focus, @scale.locate(to), timing)
 }
 
 // Goes to `from` as fast as it can, and only then starts the timed pull.
-pub fn Rig.pull_between(edit self, from: Target, to: Target, duration: Millis) fails Refusal {
+pub fn Rig.pull_between(edit self, from: Target, to: Target, timing: Timing) fails Refusal {
   claim if fails { identical(self, old self) }
   claim succeeds
     == ((old self).is_calibrated(:focus)
       and @scale.locate(from) returns first
       and @scale.locate(to) returns last
-      and is_long_enough(duration, @lens, first, last))
+      and is_long_enough(timing, @lens, first, last))
 
   claim if succeeds {
     is_heading_for(@motor(:focus), @scale.locate(from), none)
-      and @plan == :then_pull(@scale.locate(to), duration)
+      and @plan == :then_pull(@scale.locate(to), timing)
   }
 
   claim @changed_only(:focus, old self)
@@ -259,9 +259,9 @@ pub fn Rig.pull_between(edit self, from: Target, to: Target, duration: Millis) f
   known = @reckoning(:focus)
   start = @scale.locate(from)
   end = @scale.locate(to)
-  check_time(known, start, end, duration)
+  check_time(known, start, end, timing)
   @move(:focus, start, none)
-  @plan = :then_pull(end, duration)
+  @plan = :then_pull(end, timing)
 }
 
 // Follows the rangefinder until focus gets another order. It starts from where focus is, and not
@@ -323,7 +323,7 @@ pub fn Rig.is_moving(self, ring: Ring) -> Bool {
   if @motor(ring).is_moving() { return true }
   ring is :focus and match @plan {
     :nothing => false
-    :then_pull(_, duration) => duration > 0
+    :then_pull(_, timing) => timing.duration > 0
     :follow(_) => @settling_left > 0
   }
 }
@@ -333,7 +333,7 @@ pub fn Rig.focus_eta(self) -> Int {
   claim if @destination() is some(end) and result == 0 { @motor(:focus).gear.position == end }
 
   :calibrated(_, move) = @motor(:focus).state else return 0
-  move.ramp.time_left + if @plan is :then_pull(_, duration) { duration } else { 0 }
+  move.ramp.time_left + if @plan is :then_pull(_, timing) { timing.duration } else { 0 }
 }
 
 // Where focus will come to rest, unless it's following or uncalibrated.
@@ -349,8 +349,11 @@ spec fn Rig.destination(self) -> Steps? {
 spec fn Rig.is_calibrated(self, ring: Ring) -> Bool { @motor(ring).state is :calibrated(_, _) }
 
 // Whether a ring could turn that far in the time, at 10 steps a millisecond and with all the slack.
-spec fn is_long_enough(duration: Millis?, lens: Lens, from: Int, to: Int) -> Bool {
-  if duration is some(ms) and from != to { 10 * ms >= (to - from).abs() + lens.slack } else { true }
+// An eased one reaches twice its average speed, and that has to be within the 10 too.
+spec fn is_long_enough(timing: Timing?, lens: Lens, from: Int, to: Int) -> Bool {
+  Timing { duration, curve } = timing else return true
+  way = (to - from).abs()
+  way == 0 or (10 * duration >= way + lens.slack and (curve is :even or 10 * duration >= 2 * way))
 }
 
 // Whether a motor will get to `position` after just that time, or with none, as soon as it can.
@@ -364,8 +367,9 @@ fn Rig.reckoning(self, ring: Ring) -> Reckoning fails Refusal {
   @motor(ring).reckoning() else fail :uncalibrated
 }
 
-fn check_time(known: Reckoning, from: Steps, to: Steps, duration: Millis?) fails Refusal {
-  if duration is some(allowed) and allowed < known.least_time(from, to, :even) { fail :too_fast }
+fn check_time(known: Reckoning, from: Steps, to: Steps, timing: Timing?) fails Refusal {
+  Timing { duration, curve } = timing else return
+  if duration < known.least_time(from, to, curve) { fail :too_fast }
 }
 
 // Names the focus ring's position. With no distance from a tape measure, it reads the barrel.
@@ -474,9 +478,9 @@ pub fn Rig.tick(edit self) {
   }
 
   // The second leg starts with the ring at the end of the first, and with all of its set time left.
-  claim if old @plan is :then_pull(_, duration)
+  claim if old @plan is :then_pull(_, timing)
       and (old self).motor(:focus).state is :calibrated(_, first) {
-    if (old self).focus_eta() == duration {
+    if (old self).focus_eta() == timing.duration {
       (old self).motor(:focus).gear.position == first.goal and @plan is :nothing
     } else {
       @plan == old @plan and is_heading_for(@motor(:focus), first.goal, first.ramp.time_left - 1)
@@ -617,11 +621,11 @@ spec fn after_seeing(follower: Follower, sighting: Sighting?) -> Follower {
 }
 
 fn Rig.steer_focus(edit self) {
-  claim if old @plan is :then_pull(to, duration) {
+  claim if old @plan is :then_pull(to, timing) {
     if (old self).motor(:focus).is_moving() {
       @plan == old @plan and @motor(:focus) == (old self).motor(:focus)
     } else {
-      @plan is :nothing and is_heading_for(@motor(:focus), to, duration)
+      @plan is :nothing and is_heading_for(@motor(:focus), to, timing.duration)
     }
   }
 
@@ -639,9 +643,9 @@ fn Rig.steer_focus(edit self) {
 
   match @plan {
     :nothing => {}
-    :then_pull(to, duration) => if not @motor(:focus).is_moving() {
+    :then_pull(to, timing) => if not @motor(:focus).is_moving() {
       @plan = :nothing
-      @motors[Int(Ring.focus)].move_to(to, duration)
+      @motors[Int(Ring.focus)].move_to(to, timing.duration, timing.curve)
     }
     :follow(follower) => if @sighting is some(seen) {
       var next = follower
