@@ -4,19 +4,22 @@ import ./helpers { ask, outcome, pass, set_marks, tell }
 import ./shoot { Shoot }
 
 // `rings` is the rings that the line orders or stops.
-table Line   | text: Str         | rings: Str {
-  move_focus | "move focus 90"   | "focus"
-  nudge      | "move focus 40 3" | "focus"
-  move_iris  | "move iris 70 12" | "iris"
-  move_zoom  | "move zoom 50"    | "zoom"
-  pull       | "pull cup"        | "focus"
-  rack       | "pull cup 900 8"  | "focus"
-  follow     | "follow 2"        | "focus"
-  place      | "actor 900"       | ""
-  walk       | "actor 700 30"    | ""
-  leave      | "actor none"      | ""
-  cross      | "cross 650 4"     | ""
-  roll       | "take"            | ""
+table Line   | text: Str              | rings: Str {
+  move_focus | "move focus 90"        | "focus"
+  nudge      | "move focus 40 3"      | "focus"
+  move_iris  | "move iris 70 12"      | "iris"
+  move_zoom  | "move zoom 50"         | "zoom"
+  pull       | "pull cup"             | "focus"
+  rack       | "pull cup 900 8"       | "focus"
+  ease_zoom  | "move zoom 80 12 ease" | "zoom"
+  ease_pull  | "pull cup 9 ease"      | "focus"
+  ease_rack  | "pull cup 900 10 ease" | "focus"
+  follow     | "follow 2"             | "focus"
+  place      | "actor 900"            | ""
+  walk       | "actor 700 30"         | ""
+  leave      | "actor none"           | ""
+  cross      | "cross 650 4"          | ""
+  roll       | "take"                 | ""
 }
 
 table Unplayable | text: Str                  | rings: Str {
@@ -86,7 +89,7 @@ fn Crew.call_action(edit self) -> Text {
     var spare = copy @rig
     code = outcome(edit spare, note.line.text)
     if code is "uncalibrated" | "no_such_mark" | "too_close" | "past_stop"
-        or (code == "too_fast" and note.line is :rack) {
+        or (code == "too_fast" and note.line is :rack | :ease_rack) {
       return "error {code} c{note.name}: "
     }
   }

@@ -1,6 +1,7 @@
 import ./helpers { calibrated_rig, outcome, pass, tell }
 import ./lens { Lens }
 import ./optics { Distance }
+import ./ramp { Curve }
 import ./rig { Rig }
 
 type Few = Int where 0 <= it <= 3
@@ -9,10 +10,10 @@ type Short = Int where 0 <= it <= 200
 type Order =
   | mount(travel: Short, slack: Short)
   | calibrate(Ring)
-  | move(Ring, position: Short, time: Short)
+  | move(Ring, position: Short, time: Short, Curve)
   | mark(Few, Distance?)
   | pull(Few)
-  | pull_between(Few, Distance, time: Short)
+  | pull_between(Few, Distance, time: Short, Curve)
   | follow(delay: Short)
   | actor(Distance, time: Short?)
   | cross(Distance, time: Short)
@@ -22,15 +23,19 @@ fn Order.line(self) -> Text {
   match self {
     :mount(travel, slack) => "mount travel={travel} slack={slack}"
     :calibrate(ring) => "calibrate {ring.name}"
-    :move(ring, position, time) => "move {ring.name} {position} {time}"
+    :move(ring, position, time, curve) => "move {ring.name} {position} {time} {word(curve)}"
     :mark(name, distance) => "mark m{name} {optional(distance)}"
     :pull(name) => "pull m{name}"
-    :pull_between(name, distance, time) => "pull m{name} {distance} {time}"
+    :pull_between(name, distance, time, curve) => "pull m{name} {distance} {time} {word(curve)}"
     :follow(delay) => "follow {delay}"
     :actor(distance, time) => "actor {distance} {optional(time)}"
     :cross(distance, time) => "cross {distance} {time}"
     :stop => "stop"
   }
+}
+
+fn word(curve: Curve) -> Str {
+  if curve is :eased { "ease" } else { "" }
 }
 
 fn optional(value: Int?) -> Text { value.map(n => "{n}") else "" }

@@ -224,10 +224,12 @@ test "any pull that the motor can make is at FROM with its set time left, and th
   to: Small,
   start: Small,
   time: Small,
+  is_eased: Bool,
 ) {
   var rig = rehearsed_rig(slack, from, to, start)
-  reply = ask(edit rig, "pull from to {time}")
-  if from != to and 10 * time < (to - from).abs() + slack {
+  reply = ask(edit rig, "pull from to {time} {if is_eased { "ease" } else { "" }}")
+  way = (to - from).abs()
+  if (from != to and 10 * time < way + slack) or (is_eased and 10 * time < 2 * way) {
     expect reply.starts_with("error too_fast ")
     return
   }
@@ -238,7 +240,9 @@ test "any pull that the motor can make is at FROM with its set time left, and th
   expect status(edit rig, "focus.position eta") == "{from} {time}"
   for _ in 0..time {
     expect (rig.motor(:focus).gear.position == to) == (from == to) and rig.is_moving(:focus)
+    before = rig.motor(:focus).gear.position
     rig.tick()
+    expect min(before, to) <= rig.motor(:focus).gear.position <= max(before, to)
   }
 
   expect status(edit rig, "focus.position focus.state eta") == "{to} ready 0"

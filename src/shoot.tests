@@ -254,6 +254,7 @@ test "action is refused for a cue that needs a calibration or a mark, and says w
     ("move zoom 6001", "past_stop"),
     ("pull 499", "too_close"),
     ("pull 500 inf 603", "too_fast"),
+    ("pull 500 inf 1199 ease", "too_fast"),
     ("pull nowhere inf 900", "no_such_mark"),
     ("pull inf 499 900", "too_close"),
   ] {
@@ -396,6 +397,31 @@ test "a cue comes before an order in its own millisecond, and a run ends with it
   expect report(edit shoot, "running cues") == "no a:5:done,b:6:skipped"
   run_to(edit shoot, 100)
   expect status(edit shoot, "iris.position") == "300"
+}
+
+test "an eased pull can be cued, stop halts it at once, and the next pull is even" {
+  var shoot = marked_shoot()
+  tell(edit shoot, ["cue rack 1000 pull cup 2000 ease", "action"])
+  run_to(edit shoot, 1500)
+  expect status(edit shoot, "focus.position") == "4125"
+  run_to(edit shoot, 2000)
+  tell(edit shoot, ["stop"])
+  run_to(edit shoot, 3000)
+  expect status(edit shoot, "focus.position") == "3000"
+  tell(edit shoot, ["pull door 1000"])
+  run_to(edit shoot, 3250)
+  expect status(edit shoot, "focus.position") == "3375"
+}
+
+test "an eased move and an eased pull between marks can be cued" {
+  var shoot = marked_shoot()
+  tell(edit shoot, [
+    "cue rack 0 pull cup door 2000 ease",
+    "cue push 704 move zoom 1000 601 ease",
+    "action",
+  ])
+  run_to(edit shoot, 804)
+  expect status(edit shoot, "focus.position zoom.position") == "1875 55"
 }
 
 // Plays README.md's scene, and returns what the camera sees in each millisecond of its take.

@@ -46,8 +46,8 @@ def shoot():
         ask(f"mark {name}")
     assert len(ask("marks")["marks"].split(",")) == 40
 
-    for start in (names[0], names[39]):
-        ask(f"pull {start} {names[20]} 300")
+    for start, time_set in ((names[0], "300"), (names[39], "300"), (names[0], "400 ease")):
+        ask(f"pull {start} {names[20]} {time_set}")
         assert wait_until(lambda status: status["eta"] == "0")["focus.position"] == "4000"
 
     # The actor comes nearer, and then stands still while a crowd crosses.
