@@ -2,7 +2,7 @@
 // step. It's just the claims that look at the gear itself.
 import ./gear { Direction, Gear }
 import ./lens { Steps }
-import ./ramp { Curve, Millis, Ramp }
+import ./ramp { Curve, Millis, Ramp, keeps_to, share_done }
 
 pub const steps_per_ms = 10
 
@@ -40,6 +40,9 @@ pub type Motor { pub readonly gear: Gear, pub readonly state: State = :uncalibra
     (@gear.position == move.goal) == (move.ramp.time_left == 0 or move.length == 0)
   }
 
+  // It's never ahead of its curve.
+  claim if @state is :calibrated(_, move) { (move.goal - @gear.position).abs() >= move.way_left() }
+
   // A calibrated motor never drives against an end stop.
   claim every method {
     if old @state is :calibrated(_, _) { @gear.stalls == old @gear.stalls }
@@ -67,6 +70,26 @@ pub spec fn Move.is_hurried(self, gear: Gear) -> Bool {
     and @length == (@goal - gear.position).abs()
     and @ramp.time_left == @ramp.duration
     and @ramp.duration == gear.steps_to(@goal).ceil_div(10)
+}
+
+// How far from its goal the move's curve has the ring by now.
+spec fn Move.way_left(self) -> Int {
+  @length - share_done(@length, @curve, @ramp.elapsed(), @ramp.duration)
+}
+
+// Whether a move has come on by one millisecond since `before`. The ring has then gone as far as 10
+// steps allow, slack first, but not beyond its curve. If it was on its curve, it still is.
+pub spec fn Motor.has_followed_curve(self, before: Motor) -> Bool {
+  :calibrated(_, was) = before.state else return true
+  @state is :calibrated(_, now)
+    and now.goal == was.goal
+    and now.length == was.length
+    and now.curve == was.curve
+    and now.ramp.duration == was.ramp.duration
+    and now.ramp.time_left == max(was.ramp.time_left - 1, 0)
+    and @gear.steps_to(now.goal) == max(before.gear.steps_to(now.goal) - 10, now.way_left())
+    and (before.gear.steps_to(now.goal) != was.way_left()
+      or @gear.steps_to(now.goal) == now.way_left())
 }
 
 // How many steps are left until a calibration has touched both stops.
@@ -148,14 +171,7 @@ pub fn Motor.stop(edit self) {
 
 // Lets one millisecond pass.
 pub fn Motor.tick(edit self) {
-  claim if old @state is :calibrated(_, was) {
-    @state is :calibrated(_, now)
-      and now.goal == was.goal
-      and now.length == was.length
-      and now.curve == was.curve
-      and now.ramp.time_left == max(was.ramp.time_left - 1, 0)
-  }
-
+  claim @has_followed_curve(old self)
   claim @has_searched(10, old self)
   claim if (old self).is_calibrating() { @home() == (old self).home() }
   claim if old @state is :uncalibrated { self == old self }
@@ -206,6 +222,11 @@ fn Motor.feel_for_stops(edit self) {
 // taken up first, at full speed, and a slow pull doesn't begin with a pause.
 fn drive(edit gear: Gear, take known: Reckoning, take move: Move) -> State {
   proved require move.goal <= known.travel
+  proved require at_top_speed(move.length, move.curve) <= steps_per_ms * move.ramp.duration
+
+  if move.ramp.time_left > 0 {
+    proof keeps_to(steps_per_ms, move.length, move.curve, move.ramp.elapsed(), move.ramp.duration)
+  }
 
   move.ramp.tick()
   held_back = move.ramp.share_left(u32(move.length), move.curve)

@@ -4,7 +4,7 @@ import ./cue_list { CueRefusal }
 import ./lens { Ring }
 import ./refusal { Refusal }
 import ./reply
-import ./rig { is_heading_for }
+import ./rig { is_setting_out }
 import ./senders { Exchange, Senders }
 import ./shoot { Shoot }
 
@@ -86,9 +86,9 @@ fn run(edit shoot: Shoot, asked: command.Command) -> Text fails Refusal | CueRef
     succeeds and every ring: Ring { shoot.rig.is_halted(ring) }
   }
 
-  // A timed move takes its time, on every ring.
+  // A timed move takes its time and its curve, on every ring.
   claim if succeeds and asked is :play(:move(ring, position, timing)) {
-    is_heading_for(shoot.rig.motor(ring), position, timing?.duration)
+    is_setting_out(shoot.rig.motor(ring), position, timing)
   }
 
   shoot.obey(asked)

@@ -211,7 +211,7 @@ pub fn Rig.move(edit self, ring: Ring, position: Int, timing: Timing?) fails Ref
       and 0 <= position <= @lens.travel
       and is_long_enough(timing, @lens, (old self).motor(ring).gear.position, position))
 
-  claim if succeeds { is_heading_for(@motor(ring), position, timing?.duration) }
+  claim if succeeds { is_setting_out(@motor(ring), position, timing) }
   claim if succeeds and ring is :focus { @plan is :nothing }
   claim @changed_only(ring, old self)
 
@@ -231,7 +231,7 @@ pub fn Rig.pull(edit self, to: Target, timing: Timing?) fails Refusal {
       and is_long_enough(timing, @lens, (old self).motor(:focus).gear.position, end))
 
   claim if succeeds {
-    @plan is :nothing and is_heading_for(@motor(:focus), @scale.locate(to), timing?.duration)
+    @plan is :nothing and is_setting_out(@motor(:focus), @scale.locate(to), timing)
   }
 
   claim @changed_only(:focus, old self)
@@ -250,7 +250,7 @@ pub fn Rig.pull_between(edit self, from: Target, to: Target, timing: Timing) fai
       and is_long_enough(timing, @lens, first, last))
 
   claim if succeeds {
-    is_heading_for(@motor(:focus), @scale.locate(from), none)
+    is_setting_out(@motor(:focus), @scale.locate(from), none)
       and @plan == :then_pull(@scale.locate(to), timing)
   }
 
@@ -363,6 +363,15 @@ pub spec fn is_heading_for(driven: Motor, position: Int, duration: Millis?) -> B
     and move.ramp.time_left == (duration else driven.gear.steps_to(position).ceil_div(10))
 }
 
+// Whether it's also at the very start of its curve, which is even unless the timing says otherwise.
+pub spec fn is_setting_out(driven: Motor, position: Int, timing: Timing?) -> Bool {
+  is_heading_for(driven, position, timing?.duration)
+    and driven.state is :calibrated(_, move)
+    and move.curve == (timing?.curve else :even)
+    and move.length == (position - driven.gear.position).abs()
+    and move.ramp.elapsed() == 0
+}
+
 fn Rig.reckoning(self, ring: Ring) -> Reckoning fails Refusal {
   @motor(ring).reckoning() else fail :uncalibrated
 }
@@ -470,6 +479,23 @@ pub fn Rig.tick(edit self) {
     }
   }
 
+  // It keeps to its curve too, and so does the hurry to the start of a pull.
+  claim every ring: Ring {
+    if ring != :focus
+        or old @plan is :nothing
+        or (old @plan is :then_pull(_, _) and (old self).motor(ring).is_moving()) {
+      @motor(ring).has_followed_curve((old self).motor(ring))
+    }
+  }
+
+  // Whatever its curve, no ring turns back from where it's being sent, or goes past it.
+  claim every ring: Ring {
+    if (old self).is_calibrated(ring) {
+      @motor(ring).state is :calibrated(_, move)
+        and @motor(ring).gear.has_kept_course(move.goal, (old self).motor(ring).gear)
+    }
+  }
+
   claim if old @plan is :nothing { @plan is :nothing }
 
   // So does a pull of two legs, and no millisecond is lost or gained between them.
@@ -485,6 +511,14 @@ pub fn Rig.tick(edit self) {
     } else {
       @plan == old @plan and is_heading_for(@motor(:focus), first.goal, first.ramp.time_left - 1)
     }
+  }
+
+  // That leg has the curve that was asked for, over all of its way and its time.
+  claim if old @plan is :then_pull(to, timing) and @plan is :nothing {
+    @motor(:focus).state is :calibrated(_, leg)
+      and leg.curve == timing.curve
+      and leg.length == (to - (old self).motor(:focus).gear.position).abs()
+      and leg.ramp.duration == timing.duration
   }
 
   // On the last leg, the ring doesn't arrive early.
@@ -625,7 +659,7 @@ fn Rig.steer_focus(edit self) {
     if (old self).motor(:focus).is_moving() {
       @plan == old @plan and @motor(:focus) == (old self).motor(:focus)
     } else {
-      @plan is :nothing and is_heading_for(@motor(:focus), to, timing.duration)
+      @plan is :nothing and is_setting_out(@motor(:focus), to, timing)
     }
   }
 
