@@ -50,16 +50,12 @@ pub proof fn keeps_to(speed: Int, whole: Int, curve: Curve, ms: Int, time: Int) 
     next = eased_parts(ms + 1, time)
     all = time * time
     prove 0 <= now <= next <= all
+
+    // The curve is never steeper than twice its average, which is `time` parts a millisecond.
     prove next - now <= 2 * time
     prove all - next <= 2 * time * (time - ms - 1)
-    prove whole * (2 * time) <= speed * all
-    prove whole * (next - now) <= whole * (2 * time)
-    prove whole * (all - next) <= whole * (2 * time) * (time - ms - 1)
-    prove whole * (2 * time) * (time - ms - 1) <= speed * all * (time - ms - 1)
     shares_differ(whole, now, next, all, speed)
     shares_differ(whole, next, all, all, speed * (time - ms - 1))
-    prove share_done(whole, curve, ms, time) == whole * now / all
-    prove share_done(whole, curve, ms + 1, time) == whole * next / all
   } else {
     shares_differ(whole, ms, ms + 1, time, speed)
     shares_differ(whole, ms + 1, time, time, speed * (time - ms - 1))
