@@ -21,6 +21,7 @@ say move focus 1500; sleep 1; say mark cup
 say move focus 3000; sleep 1; say mark door
 say move focus 4500; sleep 1; say mark gate
 say pull cup gate 2000; sleep 3
+say pull door gate 2000 ease; sleep 3   # It starts and lands gently.
 
 say actor 2450; say follow 500; say take
 say actor 1500 2000; sleep 3   # The actor walks toward the camera.
@@ -64,12 +65,12 @@ steps from the low end stop. A motor takes up to 10 steps a millisecond.
 |-|-|
 | `mount [SETTING…]` | Changes the lens, which cancels every calibration and erases the marks. The defaults, and the lens at the start, are `focal=50-100 aperture=2-22 close=500 travel=6000 slack=40`. For a prime, write `focal=35`. |
 | `calibrate [MOTOR]` | Finds the end stops and the slack of `focus`, `iris` or `zoom`, or all three. Then it puts the ring back. |
-| `move MOTOR POSITION [TIME]` | Turns a ring. With no time, it goes as fast as it can. |
+| `move MOTOR POSITION [TIME [ease]]` | Turns a ring. With no time, it goes as fast as it can. |
 | `mark NAME [DISTANCE]` | Names where focus is now. With no distance, it reads the lens's true one. A lens has up to 40 marks. |
 | `unmark NAME` | Erases a mark. |
 | `marks` | Adds `marks=NAME:POSITION:DISTANCE,…` to the reply. |
-| `pull TO [TIME]` | Pulls focus to a mark or a distance. A distance is interpolated between the marks, so more marks make it more exact. |
-| `pull FROM TO TIME` | Hurries to FROM, and then takes TIME to reach TO. |
+| `pull TO [TIME [ease]]` | Pulls focus to a mark or a distance. A distance is interpolated between the marks, so more marks make it more exact. |
+| `pull FROM TO TIME [ease]` | Hurries to FROM, and then takes TIME to reach TO. Only that part is eased. |
 | `follow DELAY` | Follows the rangefinder, and ignores anyone who's in front for less than DELAY. Sent while following, it only changes the delay. |
 | `stop` | Halts every motor, and ends following. |
 | `actor DISTANCE [TIME]` | Places the actor, or has them walk there. `actor none` takes them off. |
@@ -82,6 +83,16 @@ steps from the low end stop. A motor takes up to 10 steps a millisecond.
 | `action` | Starts a run of the cues. |
 | `cut` | Skips every waiting cue. Whatever is turning, following, walking or crossing carries on. |
 | `cues` | Adds `running=yes\|no started=TIME cues=NAME:AT:OUTCOME,…`, in playing order. |
+
+A timed move or pull turns at an even speed, unless `ease` follows its TIME. Then the ring gathers
+speed for the first half of TIME, and loses it in the second. When a fraction u of TIME has passed,
+it has covered 2u² of its way, and from halfway on it has 2(1 − u)² left. Either way, the steps
+covered are rounded down, and the slack is taken up first. An eased turn that replaces another starts
+its curve afresh, and `stop` still halts it at once. It can be cued, and a mark may be called `ease`.
+
+An eased ring reaches twice its average speed, so it's `too_fast` with less than 1 ms for every 5
+steps, as well as whenever an even one would be. On the default lens, 3,000 steps take at least 600 ms
+eased, and 304 ms even.
 
 When following starts, and whenever the rangefinder reads nothing, there's nobody to follow. Then
 `subject` stays as it was, and the ring only finishes the turn that it was making, until someone has
@@ -149,7 +160,8 @@ reply is `ok` and these fields. It comes at once, without waiting for a motor.
 - A numbered command is protected only for its 10 seconds. A copy that comes later is carried out,
   even if its sender has been polling without numbers.
 - A pull keeps to its schedule, so with a lot of slack it starts unevenly. With `slack=1000`, the
-  ring can wait for 100 ms, and then hurries to where it should be.
+  ring can wait for 100 ms, and then hurries to where it should be. An eased one does the same, so
+  it may not start gently, or even land gently if it has barely the time.
 - `action` puts nothing back, so two takes are alike only if the first cues do. No cue can remove a
   passer-by, so let any that are left finish crossing before the take.
 
@@ -172,10 +184,13 @@ millisecond does, whatever came before.
   until it's replaced or erased, or the lens is changed. While following, focus is still once its
   ring has rested for 100 ms.
 - A move or a pull is accepted just when the motor is calibrated, the places exist, and the time is
-  enough for the turn and all of the slack.
+  enough for the turn and all of the slack, and for an eased one's top speed.
 - One that's left alone ends with the ring exactly on its position or mark, from either direction,
   when its time is up and not before. `pull FROM TO TIME` first hurries to FROM, and is exactly
   there with all of TIME left. Only another order for that motor, `stop` or `mount` disturbs it.
+- It keeps to the curve that it was given, even or eased. Each millisecond, the ring gets as near to
+  that curve as 10 steps allow, slack first, and never ahead of it. Once it's on it, it stays on it.
+- No calibrated ring, eased or not, turns back from where it's being sent, or goes past it.
 - Marks never contradict each other, and the position for a distance is between the marks around it.
   How near the lens then is to that distance is only tested, and depends on the marks. With none,
   `pull 3000` focuses the default lens at 3.8 m.
@@ -227,10 +242,11 @@ they've been there for the delay.
 - A refusal leaves the rig and the cue list as they were.
 
 Also only tested: the socket and the clock, reading a datagram as a number and a command, calling
-the right part of the rig or the cue list for any but `move`, `stop` and `cut`, wording replies, the
-even speed of a pull, and the path of the actor's walk. The lens's curves use floats, and their range
-is checked at run time. src/cue_list.tests compares drawn runs with a slow model, and test/shoot.py
-runs the built server in real time.
+the right part of the rig or the cue list for any but `move`, `stop` and `cut`, wording replies, and
+the path of the actor's walk. So it's only tested that `ease` is read in the right places, and leaves
+other commands as they were. The lens's curves use floats, and their range is checked at run time.
+src/cue_list.tests compares drawn runs with a slow model, and test/shoot.py runs the built server in
+real time.
 
 ## The code
 
