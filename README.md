@@ -168,12 +168,14 @@ reply is `ok` and these fields. It comes at once, without waiting for a motor.
 ## What's proved
 
 The proofs are about the simulated rig, for any travel and slack. Most say what one command or one
-millisecond does, whatever came before.
+millisecond does, whatever came before. What's only tested is said beside each rule, or at the end if
+several rules share it.
 
 **Motors**
 - A calibration that's left alone finishes, and has then measured the travel and the slack exactly.
-  It puts the ring back where it was, even if it's ordered again meanwhile.
-- A calibrated motor never drives against an end stop.
+  It puts the ring back where it was, even if `calibrate` is sent again meanwhile.
+- A calibrated motor never drives against an end stop. Calibrating it again first cancels its
+  calibration, so it then touches both.
 - Changing the lens leaves every motor uncalibrated, with no marks. An uncalibrated motor stays
   still, and refuses to move, pull, mark or follow, until it's calibrated.
 - `stop` halts every motor where it is, and no ring then turns until it gets another order.
@@ -183,54 +185,63 @@ millisecond does, whatever came before.
   possible and agrees with the other marks. It records where the ring really is, and stays as it is
   until it's replaced or erased, or the lens is changed. While following, focus is still once its
   ring has rested for 100 ms.
-- A move or a pull is accepted just when the motor is calibrated, the places exist, and the time is
-  enough for the turn and all of the slack, and for an eased one's top speed.
-- One that's left alone ends with the ring exactly on its position or mark, from either direction,
-  when its time is up and not before. `pull FROM TO TIME` first hurries to FROM, and is exactly
-  there with all of TIME left. Only another order for that motor, `stop` or `mount` disturbs it.
-- It keeps to the curve that it was given, even or eased. Each millisecond, the ring gets as near to
-  that curve as 10 steps allow, slack first, and never ahead of it. Once it's on it, it stays on it.
-- No calibrated ring, eased or not, turns back from where it's being sent, or goes past it.
+- A move or a pull is accepted just when the motor is calibrated, its positions, marks or distances
+  are on this lens, and any TIME is enough. That's 1 ms for every 10 steps of the turn and the slack
+  together. An eased turn also needs 1 ms for every 5 of its own steps.
+- A move or a pull that's left alone ends with the ring exactly on its position or mark, from either
+  direction, when its time is up and not before. `pull FROM TO TIME` first hurries to FROM, and is
+  exactly there with all of TIME left. Only another order for that motor, `stop` or `mount` disturbs
+  it.
+- The ring is never ahead of its curve, even or eased. It can fall behind while the slack is taken
+  up, and then catches up at full speed. From then on it's exactly on the curve.
+- A calibrated ring never turns away from where it's being sent, or goes past it. In
+  `pull FROM TO TIME`, it's sent to FROM and then to TO, so it may turn round at FROM.
 - Marks never contradict each other, and the position for a distance is between the marks around it.
   How near the lens then is to that distance is only tested, and depends on the marks. With none,
   `pull 3000` focuses the default lens at 3.8 m.
 
 **Following.** The *subject* is the distance that's being followed, and a passer-by is *brief* until
-they've been there for the delay.
+they've been there for the delay. Two readings in a row that are within 10 mm count as one person.
+So if the actor walks through a passer-by and on behind them, that passer-by is taken for the actor.
+They can then take focus without waiting for the delay, even if `follow` is only sent afterward.
 - There's nobody to follow when following starts, and whenever the stage is empty. The subject then
   stays as it was until someone is picked up, which is just when they're seen to move or have been
-  in view for the delay. Counting that time in full is only tested.
+  in view for the delay. Counting how long they've been in view is only tested.
 - Once the stage has been empty, and so long as every passer-by is brief, nobody is picked up before
   the actor is seen.
-- Once the subject is on the actor, it stays there for as long as they stand still and every
-  passer-by is brief, at any distance.
-- A `cross` is accepted just when there's room, and nobody is less than 100 mm from it.
+- Once the actor is in view and followed, the subject stays on them for as long as they stand still
+  and every passer-by is brief, at any distance.
 - However the actor moves, a brief passer-by can move the subject in just two ways. One is to within
   10 mm of where the actor was last seen. The other is farther off, though never past an actor who's
   on stage.
-- While someone who's followed is in view, the ring closes on their position each millisecond, and
-  stays put once it's there. That it's quick enough to keep a walking actor sharp is only tested.
+- A `cross` is accepted just when there's room, and nobody is less than 100 mm from it.
+- While the person who's followed is in view, the ring gets nearer each millisecond to the position
+  that the marks give for them, and stays put once it's there. That it's quick enough to keep a
+  walking actor sharp is only tested.
 - Starting to follow halts the ring. While there's nobody to follow or the subject is hidden, it
   only finishes the turn that it was making.
-- While someone is being followed, an actor whom the rangefinder reads is followed at once if
-  they're no nearer than the subject. A nearer one is followed as soon as they're seen to move, if
-  they've kept to 10 m/s since they were last followed. One who came nearer while hidden and then
-  stands still has to be in view for the whole delay without a break. Picking them up then, and the
-  subject that following starts with, are only tested.
+- While someone is being followed, an actor in view who's no nearer than the subject is followed at
+  once. A nearer one is followed as soon as they're seen to move, if they've kept to 10 m/s since
+  they were last followed.
+- Two things are only tested: the subject that following starts with, and picking up an actor who
+  came nearer while hidden and then stands still for the delay.
 
 **Soft moments**
-- `near` to `far` is exactly the distances that a thin lens blurs by at most 0.025 mm.
-- Every millisecond that ends with the actor outside them is added to `soft_ms`, and no other is.
-  Only `take` clears it. Counting and listing the moments of a whole take are only tested.
+- `near` to `far` is exactly the distances that a thin lens blurs by at most 0.025 mm, at the
+  `focus`, `focal` and `aperture` that `status` gives. Working those three out from the rings'
+  positions is only tested.
+- Every millisecond that ends with the actor outside `near` to `far` is added to `soft_ms`, and no
+  other is. Only `take` clears it. Counting and listing the moments of a whole take are only tested.
 
 **Cues**
 - A cue is stored just when there's no run, and there's room or it replaces one, whose turn it keeps.
   Only `cue` and `uncue` change what's stored. That `uncue` erases the right one is only tested.
 - `action` is accepted just when there's no run, there are cues, and none would now get one of the
-  refusals under Runs. Which cue a refusal names is only tested.
+  refusals under Runs. A cue can still be refused when it's played. Which cue a refusal of `action`
+  names is only tested.
 - In a run, every cue is tried just once, at its exact millisecond and with ties in their turns, or
   else is skipped. It does to the rig what the same command would if it were sent, and its outcome
-  is what became of it. Sorting and wording the reply to `cues` are only tested.
+  is what became of it. Sorting the reply to `cues` is only tested.
 - Once a ring has been ordered or stopped by hand, no cue is left waiting for it, and no later cue of
   that run orders it. A cue is skipped only by such an order for its ring, or by `cut`.
 
@@ -241,12 +252,17 @@ they've been there for the delay.
   repeat gets the first reply, are only tested.
 - A refusal leaves the rig and the cue list as they were.
 
-Also only tested: the socket and the clock, reading a datagram as a number and a command, calling
-the right part of the rig or the cue list for any but `move`, `stop` and `cut`, wording replies, and
-the path of the actor's walk. So it's only tested that `ease` is read in the right places, and leaves
-other commands as they were. The lens's curves use floats, and their range is checked at run time.
-src/cue_list.tests compares drawn runs with a slow model, and test/shoot.py runs the built server in
-real time.
+**Also only tested**
+- The socket, the clock, and the wording of replies.
+- Reading a datagram as a number and a command. That includes where `ease` is read, and that
+  commands without it do what they did before.
+- Handing a command to the right part of the rig or the cue list, with the values that were sent,
+  such as a `pull`'s TIME and `ease`. That's proved only for `move`, `stop` and `cut`.
+- The scene itself: that the actor stands and walks where they're told, and that a passer-by stays
+  for all of their time.
+
+The lens's curves use floats, and their range is checked at run time. src/cue_list.tests compares
+drawn runs with a slow model, and test/shoot.py runs the built server in real time.
 
 ## The code
 
