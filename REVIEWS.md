@@ -50,3 +50,44 @@ These were settled in an earlier ticket, and still do what README.md's Limits sa
   is still crossing.
 - **Slack.** This now undoes `ease` too. With `slack=1000`, `pull cup 600 ease` waits for 100, and
   then starts at full speed. From there, `move focus 1800 130 ease` lands at full speed as well.
+
+## 2027-01-09, a second look at the same code (fa7f980)
+
+No bug was found. This review looked where the one above didn't, and adds four gaps to its list.
+
+### What was tried
+- **The built server, over UDP:** IPv6 and bad addresses. 7,200 commands timed to arrive just as the
+  100 ms wait runs out, and none was lost. A million numbered commands, with memory steady at 2 MB
+  and the clock within 1 ms. SIGTERM during a flood of oversized datagrams. README.md's cued scene
+  had the same soft moment when left alone, polled by four callers, and paused for 2.5 s. With
+  `track` and `extra` left out, a controller that sent `pull` every 10 ms kept the actor sharp.
+- **The same code, a millisecond at a time,** through a caller that isn't committed:
+  - 18,000 pulls to a distance, on 1,500 drawn lenses with up to 40 marks, some at the stops. The
+    position, `estimate`, `near`, `far`, `focal` and `aperture` all matched separate arithmetic.
+  - 2,500 drawn scenes of following among brief passers-by (2.7 million ms). A passer-by became the
+    subject only in the ways that README.md gives, an actor in view for the delay was always
+    followed, and the soft counts matched a count of every millisecond.
+  - A whole day's run, with an eased pull over 100,000 steps and a cue at its last millisecond.
+    Also 32 cues with ties, marks erased during a pull or a run, and the edge of the 10 seconds.
+
+### For the owner to decide
+Each was seen on the built server, after the same setup as above.
+
+6. **Nothing removes a passer-by, so one slip can block the rangefinder for up to a day.** After
+   `actor 2450` and `follow 500`, send `cross 800 400000` in place of `cross 800 400`. It still reads
+   800 after `cut`, `stop`, `take`, `actor none` and `mount`. The only way out is a restart, which
+   loses the marks and the cues. README.md's Limits says only that no *cue* can remove one.
+7. **A take can lose its passer-by, and only `cues` says so.** With `cue x 1200 cross 800 3000`, send
+   `action`, and at 1,500 send `cut` and `action`. That's accepted, but `x` is then `occupied`, by
+   the last take's passer-by. Limits warns of that one. But with `cue a 0 cross 800 400` and
+   `cue b 400 cross 800 400`, `b` is `occupied` in every take, though `a`'s time is up. At 401 it plays.
+8. **With few marks, `follow` takes a sharp actor out of focus, and leaves them there.** Send
+   `move focus 3000` and `actor 1142`, and let the ring finish, so that they're sharp. `follow 500`
+   turns focus to 1,184 mm, and they stay soft, though that is flagged. A mark at position 3000 cures
+   it. README.md says that a pull depends on the marks, but not how many a long lens needs. On this
+   one, an actor who walks from 0.5 m to 20 m and back in 40 s is soft for 21 s with 3 evenly spaced
+   marks, and for 0.1 s with 10 (measured through the caller).
+9. **A `stop` that's overtaken by a mere poll doesn't stop anything.** Send `1 pull cup 2000`, then
+   `3 status`, and then `2 stop`, as a network that lost the first `2 stop` would deliver them. It's
+   `stale`, and the ring runs on to `cup`. That's rule 7, but a controller has to know to send `stop`
+   again with a new number.
