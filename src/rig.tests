@@ -566,6 +566,34 @@ test "an actor who stands farther off waits too, and their time in view before f
   expect status(edit rig, "subject") == "5000"
 }
 
+test "starting to follow doesn't take focus to a brief passer-by whom the actor walked past" {
+  var rig = preset_rig()
+  tell(edit rig, ["actor 700"])
+  pass(edit rig, 3000)
+  tell(edit rig, ["cross 800 2500", "actor 2450 1500"])
+  pass(edit rig, 1600)
+  tell(edit rig, ["take", "follow 3000"])
+  pass(edit rig, 400)
+  expect status(edit rig, "range subject focus.position") == "800 2457 4500"
+  pass(edit rig, 3499)
+  expect status(edit rig, "subject") == "2457"
+  pass(edit rig, 1)
+  expect status(edit rig, "subject") == "2450"
+  pass(edit rig, 500)
+  expect status(edit rig, "focus.position soft_ms") == "4497 0"
+}
+
+test "an actor who stopped just before follow waits out the rest of the delay" {
+  var rig = preset_rig()
+  tell(edit rig, ["actor 4000", "actor 5000 1000"])
+  pass(edit rig, 1200)
+  tell(edit rig, ["follow 500"])
+  pass(edit rig, 298)
+  expect status(edit rig, "subject focus.position") == "2457 4500"
+  pass(edit rig, 1)
+  expect status(edit rig, "subject") == "5000"
+}
+
 test "an actor who enters walking is picked up as soon as they're seen to move" {
   var rig = preset_rig()
   tell(edit rig, ["follow 500"])
