@@ -687,6 +687,65 @@ test "wherever the actor enters, they're picked up just when they move or the de
   }
 }
 
+type Within = Int where 100 <= it <= 130
+
+// The actor walks toward someone who starts to cross in their way, and may get past them.
+data Meeting { is_farther: Bool, gap: Within, pace: Pace, time: Brief, lasts: Brief }
+type Meetings = List<Meeting> where 1 <= it.size <= 4
+
+// Plays the meetings with focus waiting on `door`, and returns the rig and each reading so far.
+fn after_meetings(meetings: Meetings) -> (Rig, List<Int>) {
+  var rig = preset_rig(), readings = List.filled(600, 6000)
+  tell(edit rig, ["actor 6000"])
+  pass(edit rig, 600)
+  for Meeting { is_farther, gap, pace, time, lasts } in meetings {
+    actor = rig.stage.actor() else panic("they're on stage")
+    way = if is_farther { 1 } else { -1 }
+    tell(edit rig, ["actor {actor + way * 200} {200.ceil_div(pace)}"])
+    expect outcome(edit rig, "cross {actor + way * gap} {time}") is "ok" | "occupied"
+    for _ in 0..lasts {
+      rig.tick()
+      readings.push(rig.stage.range() else panic("the actor is on stage"))
+    }
+  }
+
+  (rig, readings)
+}
+
+test "wherever the actor has walked, starting to follow takes focus only to them" (all: Meetings) {
+  var rig = after_meetings(all).0
+  actor = rig.stage.actor() else panic("they're on stage")
+  tell(edit rig, ["actor {actor}", "follow 500"])
+  for _ in 0..1000 {
+    rig.tick()
+    is_waiting = rig.subject() == 2457 and rig.motor(:focus).gear.position == 4500
+    expect is_waiting or rig.subject() == actor
+  }
+
+  expect rig.subject() == actor
+}
+
+test "time in view before follow counts from when the reading last changed" (
+  all: Meetings,
+  delay: Brief,
+) {
+  (rehearsed, earlier) = after_meetings(all)
+  var rig = rehearsed, readings = earlier
+  tell(edit rig, ["follow {delay}"])
+  loop {
+    rig.tick()
+    reading = rig.stage.range() else panic("the actor is on stage")
+    has_moved = 1 <= (reading - readings[readings.size - 1]).abs() <= 10
+    readings.push(reading)
+    if has_moved or readings.last_items(delay).all(each => each == reading) {
+      expect rig.subject() == reading
+      return
+    }
+
+    expect rig.subject() == 2457
+  }
+}
+
 test "nobody can cross right beside the actor, and those who just clear them don't take focus" {
   var rig = preset_rig()
   tell(edit rig, ["pull cup"])
