@@ -25,8 +25,8 @@
 11. Once a ring has been ordered or stopped by hand during a run, no later cue of that run orders it.
 12. An eased ring never turns back, and never overshoots where it was sent. In `pull FROM TO TIME
     ease`, that goes for the hurry to FROM and for the timed part, each by itself.
-13. Every command that was accepted before there was `ease` does just what it did. So a turn without
-    the word is never eased, and a mark may still be called `ease`.
+13. A turn without the word `ease` is never eased, and a mark may be called `ease`.
+14. Starting to follow never takes focus to a brief passer-by whom the actor walked past earlier.
 
 ## Other rules
 - Calibrating again first forgets the old calibration, so that motor touches its stops. The marks

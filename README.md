@@ -97,7 +97,8 @@ eased, and 304 ms even.
 When following starts, and whenever the rangefinder reads nothing, there's nobody to follow. Then
 `subject` stays as it was, and the ring only finishes the turn that it was making, until someone has
 been in view for the delay without a break, or is seen to move. That goes for nearer and farther
-alike, and time in view before `follow` counts.
+alike. Time in view before `follow` counts only from when the rangefinder's reading last changed, so
+an actor who has just stopped waits out the rest of the delay.
 
 A command may begin with a number, as in `17 pull door 500`, and then its reply does too. Count
 upward, and if no reply comes, send the same datagram again. A repeat of your latest command gets
@@ -203,7 +204,7 @@ several rules share it.
 **Following.** The *subject* is the distance that's being followed, and a passer-by is *brief* until
 they've been there for the delay. Two readings in a row that are within 10 mm count as one person.
 So if the actor walks through a passer-by and on behind them, that passer-by is taken for the actor.
-They can then take focus without waiting for the delay, even if `follow` is only sent afterward.
+If focus is following by then, they can take it without waiting for the delay.
 - There's nobody to follow when following starts, and whenever the stage is empty. The subject then
   stays as it was until someone is picked up, which is just when they're seen to move or have been
   in view for the delay. Counting how long they've been in view is only tested.

@@ -10,6 +10,7 @@ const max_stride = 10
 pub data Sighting {
   distance: Distance,
   seen_for: Int = 1,
+  still_for: Int = 1,           // how many readings in a row have been just this distance
   was_uncovered: Bool = false,  // They appeared when someone nearer got out of the way.
   has_moved: Bool = false,      // The latest reading differs from the one before.
 }
@@ -22,6 +23,7 @@ pub fn next_sighting(previous: Sighting?, reading: Distance) -> Sighting {
 
   var same = Sighting { ..last, distance: reading, has_moved: reading != last.distance }
   same.seen_for += 1
+  same.still_for = if same.has_moved { 1 } else { last.still_for + 1 }
   same
 }
 
@@ -40,15 +42,15 @@ pub fn Follower.new(subject: Distance, delay: Millis) -> Follower {
 }
 
 pub fn Follower.see(edit self, sighting: Sighting) {
-  // With nobody to follow, it waits for someone to move or stay for the delay, nearer or farther.
-  claim @has_someone == (old @has_someone or sighting.has_moved or sighting.seen_for >= @delay)
+  // With nobody to follow, it waits for someone to move or stand for the delay, nearer or farther.
+  claim @has_someone == (old @has_someone or sighting.has_moved or sighting.still_for >= @delay)
   claim if not old @has_someone {
     @subject == if @has_someone { sighting.distance } else { old @subject }
   }
 
   // From then on, anyone who's no nearer is followed at once, and so is anyone who has stayed for
   // the delay.
-  claim if (old @has_someone and sighting.distance >= old @subject) or sighting.seen_for >= @delay {
+  claim if old @has_someone and (sighting.distance >= old @subject or sighting.seen_for >= @delay) {
     @subject == sighting.distance
   }
 
@@ -64,8 +66,9 @@ pub fn Follower.see(edit self, sighting: Sighting) {
 }
 
 fn Follower.is_subject(self, sighting: Sighting) -> Bool {
-  // With nobody to follow, a distance says nothing about who this is.
-  if not @has_someone { return sighting.has_moved or sighting.seen_for >= @delay }
+  // With nobody to follow, a distance says nothing about who this is. Nor does the time before they
+  // stood still, when the readings may have been of an actor who has since walked behind them.
+  if not @has_someone { return sighting.has_moved or sighting.still_for >= @delay }
 
   // Only something nearer can be in the way. Any leeway here would let a crowd draw focus toward
   // the camera, a little for each person.
