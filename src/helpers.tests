@@ -73,3 +73,12 @@ pub fn calibrated_rig() -> Rig {
   pass(edit rig, 2000)
   rig
 }
+
+// Returns a rig with a long lens, whose focus is waiting on `door` at 2,457 mm. `cup` is at 711 mm.
+pub fn preset_rig() -> Rig {
+  var rig = Rig()
+  tell(edit rig, ["mount focal=100", "calibrate"])
+  pass(edit rig, 2000)
+  set_marks(edit rig, [("cup", 1500), ("door", 4500)])
+  rig
+}

@@ -1,4 +1,4 @@
-import ./helpers { calibrated_rig, outcome, pass, tell }
+import ./helpers { calibrated_rig, field, outcome, pass, preset_rig, status, tell }
 import ./lens { Lens }
 import ./optics { Distance }
 import ./ramp { Curve }
@@ -151,4 +151,55 @@ test "a repeat of an order from before the run skips no cue" {
   tell(edit shoot, ["cue dim 5 move iris 100", "action"])
   expect answer(edit shoot, edit history, 1, "1 stop") == first
   expect shoot.cue_list.is_running()
+}
+
+// A server that has one controller.
+type Link { shoot: Shoot = Shoot(preset_rig()), history: Senders<Int> = Senders() }
+
+fn Link.send(edit self, line: Str) -> Text {
+  answer(edit @shoot, edit @history, 1, line) else panic("it's a command")
+}
+
+test "a stop that's sent again after a poll still stops the ring" {
+  var link = Link {}
+  expect link.send("1 pull cup 2000").starts_with("1 ok ")
+  pass(edit link.shoot, 500)
+  expect field(link.send("3 status"), "focus.state") == "moving"
+  first = link.send("2 stop")
+  expect first.starts_with("2 ok ")
+  pass(edit link.shoot, 100)
+  expect link.send("4 status").starts_with("4 ok ")
+  expect link.send("2 stop") == first
+  expect link.send("1 pull cup 2000").starts_with("1 error stale ")
+  again = link.send("3 status")
+  expect again.starts_with("3 ok ") and field(again, "focus.state") == "ready"
+  pass(edit link.shoot, 2400)
+  expect status(edit link.shoot, "focus.position") == "3750"
+}
+
+test "a question uses up no number, and a later order still overtakes a stop" {
+  var link = Link {}
+  _ = link.send("1 pull cup 2000")
+  pass(edit link.shoot, 500)
+  _ = link.send("3 pull door 1000")
+  expect link.send("4 cues").starts_with("4 ok ")
+  expect link.send("2 stop").starts_with("2 error stale ")
+  expect link.send("4 move iris 100").starts_with("4 ok ")
+  pass(edit link.shoot, 1000)
+  expect status(edit link.shoot, "focus.position iris.position") == "4500 100"
+}
+
+test "only a question with a higher number keeps a late copy from being carried out" {
+  var link = Link {}
+  first = link.send("1 actor 2000")
+  _ = link.send("actor 3000")
+  pass(edit link.shoot, 9000)
+  _ = link.send("2 status")
+  pass(edit link.shoot, 9000)
+  expect link.send("1 actor 2000") == first and status(edit link.shoot, "actor") == "3000"
+  pass(edit link.shoot, 9000)
+  expect link.send("1 status").starts_with("1 ok time={link.shoot.rig.time} ")
+  pass(edit link.shoot, 1000)
+  expect link.send("1 actor 2000").starts_with("1 ok ")
+  expect status(edit link.shoot, "actor") == "2000"
 }

@@ -1,4 +1,4 @@
-import ./helpers { ask, calibrated_rig, field, outcome, pass, set_marks, status, tell }
+import ./helpers { ask, calibrated_rig, field, outcome, pass, preset_rig, set_marks, status, tell }
 
 test "each motor is calibrated by itself, and it takes time" {
   var rig = Rig()
@@ -513,15 +513,6 @@ test "when the actor walks behind a passer-by, focus waits where the two met" {
   expect status(edit rig, "actor range subject") == "3499 3200 3200"
   pass(edit rig, 1)
   expect rig.subject() == 3500
-}
-
-// Returns a rig with a long lens, whose focus is waiting on `door` at 2,457 mm. `cup` is at 711 mm.
-fn preset_rig() -> Rig {
-  var rig = Rig()
-  tell(edit rig, ["mount focal=100", "calibrate"])
-  pass(edit rig, 2000)
-  set_marks(edit rig, [("cup", 1500), ("door", 4500)])
-  rig
 }
 
 test "someone in the background doesn't take a preset focus, so the actor enters sharp" {
