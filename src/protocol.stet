@@ -15,26 +15,41 @@ pub fn answer<K: Key + Copy + Owned>(
   sender: K,
   datagram: [u8],
 ) -> Text? {
-  // A command that's repeated or overtaken isn't carried out, and any other is, just once.
+  // A command that's repeated or overtaken isn't carried out, unless it's a question. Any other is,
+  // just once.
   claim if read_request(datagram) is some(asked) {
-    if asked.number is some(n) and (old senders).has_heard(sender, n, old shoot.rig.time) {
+    if not only_asks(asked.words)
+        and asked.number is some(n)
+        and (old senders).has_heard(sender, n, old shoot.rig.time) {
       answer_command never called and identical(shoot, old shoot)
     } else {
       answer_command.calls.size == 1
     }
   }
 
-  // Only a fresh command changes what's remembered of its sender, but a repeat renews it.
+  // A question does nothing to the shoot, so it's safe to answer it any number of times.
+  claim if read_request(datagram) is some(asked) and only_asks(asked.words) {
+    identical(shoot, old shoot)
+  }
+
+  // Only a fresh command that isn't a question changes what's remembered of its sender. A repeat of
+  // it renews that, and so does a question with a higher number, however late.
   claim if read_request(datagram) is some(asked) and asked.number is some(n) {
-    senders.latest(sender) is some(now)
-      and if not (old senders).has_heard(sender, n, old shoot.rig.time) {
-        now.number == n and now.request == asked.text() and now.time == shoot.rig.time
-      } else if n == now.number and asked.text() == now.request {
-        (old senders).latest(sender) is some(was)
-          and now == Exchange { ..was, time: shoot.rig.time }
-      } else {
-        (old senders).latest(sender) == now
-      }
+    if not only_asks(asked.words) {
+      senders.latest(sender) is some(now)
+        and if not (old senders).has_heard(sender, n, old shoot.rig.time) {
+          now.number == n and now.request == asked.text() and now.time == shoot.rig.time
+        } else if n == now.number and asked.text() == now.request {
+          (old senders).latest(sender) is some(was)
+            and now == Exchange { ..was, time: shoot.rig.time }
+        } else {
+          (old senders).latest(sender) == now
+        }
+    } else if (old senders).latest(sender) is some(was) and n > was.number {
+      senders.latest(sender) == Exchange { ..was, time: shoot.rig.time }
+    } else {
+      identical(senders, old senders)
+    }
   } else {
     identical(senders, old senders)
   }
@@ -54,6 +69,10 @@ pub fn answer<K: Key + Copy + Owned>(
   // A repeat renews the memory too, since a sender whose replies are lost may go on trying.
   senders.remember(sender, Exchange { number, request, reply: text, time: shoot.rig.time })
   "{number} {text}\n"
+}
+
+spec fn only_asks(words: [Str]) -> Bool {
+  words.size == 1 and words[0] is "status" | "marks" | "moments" | "cues"
 }
 
 type Request { number: Int?, words: List<Str> }

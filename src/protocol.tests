@@ -1,4 +1,4 @@
-import ./helpers { calibrated_rig, field, outcome, pass, preset_rig, status, tell }
+import ./helpers { ask, calibrated_rig, field, outcome, pass, preset_rig, status, tell }
 import ./lens { Lens }
 import ./optics { Distance }
 import ./ramp { Curve }
@@ -105,16 +105,27 @@ table Pause | ms: Int {
   longer    | 5000
 }
 
-data Delivery { pause: Pause, sender: Bool, number: Few, text: Bool }
+type Question = status | marks | moments | cues
+
+// The sender may poll before the pause that comes before its command.
+data Delivery { pause: Pause, sender: Bool, poll: (Few, Question)?, number: Few, text: Bool }
 type Deliveries = List<Delivery> where it.size <= 16
 
-// A datagram that got an ok.
+// A command that got an ok, and when its ten seconds began.
 data Accepted { sender: Bool, number: Few, line: Text, reply: Text, time: Int }
 
 test "repeated and reordered datagrams get the answers that README.md gives" (all: Deliveries) {
   var shoot = Shoot(Rig()), history = Senders<Bool>(), accepted = List<Accepted>()
-  for Delivery { pause, sender, number, text } in all {
+  for Delivery { pause, sender, poll, number, text } in all {
     tell(edit shoot, ["actor none"])  // So there's an actor only if this datagram is carried out.
+    if poll is some((n, question)) {
+      fresh = ask(edit shoot, question.name)
+      expect answer(edit shoot, edit history, sender, "{n} {question.name}") == "{n} {fresh}\n"
+      if accepted.last_where(each => each.sender == sender) is some(latest) and n > latest.number {
+        accepted.push(Accepted { ..latest, time: shoot.rig.time })
+      }
+    }
+
     pass(edit shoot, pause.ms)
     line = "{number} actor {if text { 1000 } else { 2000 }}"
     got = answer(edit shoot, edit history, sender, line) else panic("it's a command")
