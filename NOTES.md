@@ -15,8 +15,8 @@
    actor stands still, no brief passer-by moves focus, at any distance.
 6. No soft moment goes unreported, even if it falls between two replies, until `take` clears it.
 7. A numbered command that the network repeats or delays isn't carried out twice or out of order.
-   That holds only for its 10 seconds, which run from when its sender's latest numbered command
-   last arrived.
+   That leaves out questions, which change nothing. It holds only for its 10 seconds, which run from
+   when its sender's latest numbered command last arrived, or a question with a higher number did.
 8. Once the stage has been empty, no brief passer-by moves focus before the actor enters. Anyone who
    stays for the delay counts as the actor, since the rangefinder can't tell them apart.
 9. After `stop`, no ring turns until it gets another order. A cue of a later run is such an order.
@@ -27,6 +27,7 @@
     ease`, that goes for the hurry to FROM and for the timed part, each by itself.
 13. A turn without the word `ease` is never eased, and a mark may be called `ease`.
 14. Starting to follow never takes focus to a brief passer-by whom the actor walked past earlier.
+15. A question never overtakes another command, or lets one be carried out twice or out of order.
 
 ## Other rules
 - Calibrating again first forgets the old calibration, so that motor touches its stops. The marks
@@ -78,5 +79,5 @@
 - A cue for `actor` or `cross` orders no ring, though a ring that's following still reacts to it.
 - A datagram that's blank, too long, not ASCII text, or itself a reply gets no answer.
 - A numbered command that's refused uses up its number. A stale one doesn't renew the 10 seconds.
-- A sender's latest number may be forgotten early if 10,000 other senders have numbered commands
-  since.
+- A sender's latest number may be forgotten early if 10,000 other senders have started their 10
+  seconds since, and then no question brings it back. Senders who only ask questions don't count.

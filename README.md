@@ -105,6 +105,12 @@ upward, and if no reply comes, send the same datagram again. A repeat of your la
 the first reply and isn't carried out again, and an older one gets `error stale`. The server
 remembers that for each address and port, until 10 seconds after the latest command last arrived.
 
+`status`, `marks`, `moments` and `cues` are *questions* when nothing follows the word, and those
+rules leave them out. A numbered question is always answered afresh, with its number. It's never
+`stale`, uses up no number and overtakes nothing. If it's numbered higher than your latest other
+command, it starts that command's 10 seconds again, even if they had run out. So polling with
+higher numbers protects you from late copies.
+
 ## Runs
 
 Each cue is carried out when exactly AT milliseconds have passed, as if it had arrived first in that
@@ -247,10 +253,13 @@ If focus is following by then, they can take it without waiting for the delay.
   that run orders it. A cue is skipped only by such an order for its ring, or by `cut`.
 
 **Commands**
-- A numbered command isn't carried out if that number or a higher one is remembered from its sender,
-  and any other command is tried just once. A number is remembered for 10 seconds from its latest
-  copy, unless a flood of other senders pushes it out. That this takes 10,000 of them, and that a
-  repeat gets the first reply, are only tested.
+- A question is always answered afresh, and leaves the rig and the cue list as they were. All that
+  it can do to its sender's numbers is to start the latest command's 10 seconds again, which it does
+  just when its number is higher.
+- Of the other commands, a numbered one isn't carried out if that number or a higher one is
+  remembered from its sender, and the rest are tried just once. A number is remembered for 10 seconds
+  from its latest copy or such a question, unless a flood of other senders pushes it out. That this
+  takes 10,000 of them, and that a repeat gets the first reply, are only tested.
 - A refusal leaves the rig and the cue list as they were.
 
 **Also only tested**

@@ -36,6 +36,9 @@ pub fn Command.takes_over(self, ring: Ring) -> Bool {
   }
 }
 
+// A question changes nothing, so it does no harm if it's repeated or comes late.
+pub fn is_question(words: [Str]) -> Bool { words is ["status" | "marks" | "moments" | "cues"] }
+
 pub fn parse(words: [Str]) -> Command fails Refusal {
   match words {
     ["status"] => :status

@@ -78,11 +78,12 @@ test "a controller that has restarted is heard after ten seconds, however often 
     expect send("a", "7 stop").starts_with("7 ok ")
     for _ in 0..3 {
       wait(3s)
-      expect send("a", "1 status").starts_with("1 error stale ")
+      expect send("a", "1 take").starts_with("1 error stale ")
+      expect send("a", "2 status").starts_with("2 ok ")
     }
 
     wait(1s)
-    expect send("a", "1 status").starts_with("1 ok ")
+    expect send("a", "1 take").starts_with("1 ok ")
   })
 }
 
@@ -134,7 +135,8 @@ test "of three controllers that send someone across the same spot at once, one s
 type Number = Int where 1 <= it <= 5
 type Arrivals = List<Number> where it.size <= 8
 
-// Each command sends someone across at a distance of its own, so a second go would be refused.
+// Each command sends someone across at a distance of its own, so a second go would be refused. The
+// polls between them have numbers both above and below theirs.
 test "two controllers whose datagrams are repeated and reordered each keep their own order" (
   first: Arrivals,
   second: Arrivals,
@@ -143,6 +145,7 @@ test "two controllers whose datagrams are repeated and reordered each keep their
     _ = simulate(only: [], () => tasks.map_index(2, i => {
       var highest = 0, highest_reply = ""
       for number in if i == 0 { first } else { second } {
+        expect send("c{i}", "{6 - number} status").starts_with("{6 - number} ok ")
         reply = send("c{i}", "{number} cross {1000 * number + 500 * i} 60000")
         if number > highest {
           expect reply.starts_with("{number} ok ")

@@ -59,6 +59,11 @@ pub fn answer<K: Key + Copy + Owned>(
   incoming = try read_request(datagram)
   number = incoming.number else return "{answer_command(edit shoot, incoming.words)}\n"
 
+  if command.is_question(incoming.words) {
+    senders.renew(sender, number, shoot.rig.time)
+    return "{number} {answer_command(edit shoot, incoming.words)}\n"
+  }
+
   request = incoming.text()
   text = match senders.judge(sender, number, request, shoot.rig.time) {
     :stale => return "{number} {reply.error(:stale)}\n"
@@ -91,6 +96,8 @@ fn read_request(datagram: [u8]) -> Request? {
 
 // Carries out a command, and returns its reply.
 pub fn answer_command(edit shoot: Shoot, words: [Str]) -> Text {
+  claim if only_asks(words) { identical(shoot, old shoot) }
+
   run(edit shoot, command.parse(words)) catch failure {
     match failure {
       Refusal(refusal) => reply.error(refusal)
@@ -100,7 +107,7 @@ pub fn answer_command(edit shoot: Shoot, words: [Str]) -> Text {
 }
 
 fn run(edit shoot: Shoot, asked: command.Command) -> Text fails Refusal | CueRefusal {
-  claim if fails { identical(shoot, old shoot) }
+  claim if fails or asked is :status | :marks | :moments | :cues { identical(shoot, old shoot) }
   claim if asked is :stop {
     succeeds and every ring: Ring { shoot.rig.is_halted(ring) }
   }

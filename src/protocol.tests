@@ -214,3 +214,22 @@ test "only a question with a higher number keeps a late copy from being carried 
   expect link.send("1 actor 2000").starts_with("1 ok ")
   expect status(edit link.shoot, "actor") == "2000"
 }
+
+test "a question with a higher number starts the ten seconds again after they've run out" {
+  var link = Link {}
+  first = link.send("5 actor 2000")
+  pass(edit link.shoot, 30_000)
+  _ = link.send("6 {each(Question.all).name}")
+  pass(edit link.shoot, 9999)
+  expect link.send("4 stop").starts_with("4 error stale ")
+  expect link.send("5 actor 2000") == first
+}
+
+test "with anything after its word, it isn't a question, and uses up its number" {
+  var link = Link {}
+  line = "2 {each(Question.all).name} now"
+  expect link.send(line).starts_with("2 error bad_command ")
+  expect link.send("2 stop").starts_with("2 error stale ")
+  expect link.send("3 stop").starts_with("3 ok ")
+  expect link.send(line).starts_with("2 error stale ")
+}

@@ -1,6 +1,8 @@
-// Remembers each sender's latest numbered request, because UDP can repeat and reorder datagrams.
+// Remembers each sender's latest numbered request that isn't a question, because UDP can repeat and
+// reorder datagrams.
 
-// A sender may start its numbers again this many milliseconds after its latest request last came.
+// A sender may start its numbers again this many milliseconds after its latest request last came,
+// or was renewed.
 const memory_ms = 10_000
 
 // A sender is forgotten early only if this many others have sent numbered requests since.
@@ -51,4 +53,11 @@ pub fn Senders.remember(edit self, sender: K, take exchange: Exchange) {
   }
 
   @newer[sender] = exchange
+}
+
+// Takes note of a question. If its number is higher than the latest request's, the sender hasn't
+// started its numbers again, so a late copy of that request is still not to be carried out.
+pub fn Senders.renew(edit self, sender: K, number: Int, now: Int) {
+  last = @newer.get(sender) else @older.get(sender) else return
+  if number > last.number { @remember(sender, Exchange { ..last, time: now }) }
 }

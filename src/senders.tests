@@ -19,3 +19,21 @@ test "a flood of senders takes bounded memory, and the latest 10,000 are all rem
     expect senders.newer.size + senders.older.size <= 20_000
   }
 }
+
+test "a sender who keeps polling outlasts a flood" {
+  var senders = Senders<Int>()
+  senders.remember(0, exchange(1))
+  for sender in 1..35_000 {
+    senders.remember(sender, exchange(1))
+    if sender % 10_000 == 0 { senders.renew(0, 2, 0) }
+  }
+
+  expect senders.judge(0, 1, "stop", 0) == :repeat("ok")
+}
+
+test "a flood of senders who only ask questions pushes nobody out" {
+  var senders = Senders<Int>()
+  senders.remember(0, exchange(1))
+  for sender in 1..35_000 { senders.renew(sender, 2, 0) }
+  expect senders.judge(0, 1, "stop", 0) == :repeat("ok")
+}

@@ -66,7 +66,8 @@ def shoot():
     for i in range(1000):
         ask(f"cross {4000 + 100 * i} 86400000")
     for number in range(10_000):
-        ask(f"{number} marks".ljust(1024))
+        ask(f"{number + 1} marks".ljust(1024))
+        ask(f"{number} take".ljust(1024))
 
     # A full list with the longest names is reported in one packet, at the longest times and then
     # with the longest code.
