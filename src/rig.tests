@@ -777,6 +777,43 @@ test "while a followed actor stands still, brief passers-by don't turn the ring,
   }
 }
 
+test "cross none takes every passer-by off, and focus goes back to the actor" {
+  var rig = preset_rig()
+  tell(edit rig, ["actor 2450", "follow 500"])
+  pass(edit rig, 1000)
+  tell(edit rig, ["cross 800 400000", "cross 5000 400000"])
+  pass(edit rig, 1000)
+  expect status(edit rig, "subject") == "800"
+  tell(edit rig, ["cross none"])
+  expect status(edit rig, "range soft_ms") == "2450 500"
+  pass(edit rig, 1)
+  expect status(edit rig, "subject") == "2450"
+  pass(edit rig, 999)
+  expect status(edit rig, "focus.position soft_ms") == "4497 755"
+  tell(edit rig, ["cross 5000 10", "cross none", "cross none"])
+  expect outcome(edit rig, "cross none 400") == "bad_distance"
+}
+
+test "whoever crosses just after cross none is new, and an emptied stage has nobody to follow" {
+  var rig = preset_rig()
+  tell(edit rig, ["actor 2450", "follow 500"])
+  pass(edit rig, 1000)
+  tell(edit rig, ["cross 800 400"])
+  pass(edit rig, 300)
+  tell(edit rig, ["cross none", "cross 800 400"])
+  pass(edit rig, 300)
+  expect status(edit rig, "range subject") == "800 2450"
+  pass(edit rig, 900)
+  expect status(edit rig, "focus.position soft_ms") == "4497 0"
+
+  tell(edit rig, ["actor none", "cross 800 5000"])
+  pass(edit rig, 1000)
+  expect status(edit rig, "subject") == "800"
+  tell(edit rig, ["cross none", "cross 8000 300"])
+  pass(edit rig, 1000)
+  expect status(edit rig, "subject focus.position") == "800 1970"
+}
+
 test "stop halts all three motors at once, and they stay there" {
   var rig = preset_rig()
   tell(edit rig, ["move iris 3000 1000", "move zoom 3000 1000", "pull cup 1000"])

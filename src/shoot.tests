@@ -237,6 +237,17 @@ test "cut leaves whatever is following, walking or crossing to carry on" {
   expect status(edit shoot, "actor subject") == "2000 2000"
 }
 
+test "a cued cross none makes way for a quick retake's passer-by" {
+  var shoot = marked_shoot()
+  tell(edit shoot, ["cue clear 0 cross none", "cue x 1200 cross 800 3000", "action"])
+  run_to(edit shoot, 1500)
+  tell(edit shoot, ["cut", "action"])
+  expect status(edit shoot, "range") == "none"
+  run_to(edit shoot, 1201)
+  expect status(edit shoot, "range") == "800"
+  expect report(edit shoot, "cues") == "clear:0:done,x:1200:done"
+}
+
 test "action is refused for a cue that needs a calibration or a mark, and says which" {
   var shoot = shoot_with_rack()
   tell(edit shoot, ["mount focal=100"])
