@@ -19,6 +19,7 @@ table Line   | text: Str              | rings: Str {
   walk       | "actor 700 30"         | ""
   leave      | "actor none"           | ""
   cross      | "cross 650 4"          | ""
+  clear      | "cross none"           | ""
   roll       | "take"                 | ""
 }
 

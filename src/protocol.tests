@@ -17,6 +17,7 @@ type Order =
   | follow(delay: Short)
   | actor(Distance, time: Short?)
   | cross(Distance, time: Short)
+  | clear
   | stop
 
 fn Order.line(self) -> Text {
@@ -30,6 +31,7 @@ fn Order.line(self) -> Text {
     :follow(delay) => "follow {delay}"
     :actor(distance, time) => "actor {distance} {optional(time)}"
     :cross(distance, time) => "cross {distance} {time}"
+    :clear => "cross none"
     :stop => "stop"
   }
 }
