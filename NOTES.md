@@ -28,6 +28,7 @@
 13. A turn without the word `ease` is never eased, and a mark may be called `ease`.
 14. Starting to follow never takes focus to a brief passer-by whom the actor walked past earlier.
 15. A question never overtakes another command, or lets one be carried out twice or out of order.
+16. After `cross none`, nobody is crossing until the next `cross`.
 
 ## Other rules
 - Calibrating again first forgets the old calibration, so that motor touches its stops. The marks
@@ -57,6 +58,9 @@
   turns the ring only once someone is being followed and is in view.
 - An `actor none` that empties the stage leaves nobody to follow at once, even if someone enters in
   the same millisecond.
+- `cross none` doesn't restart the wait for an actor who's in view. One who was hidden reappears just
+  as if the crossings had run out. While someone is being followed, a newcomer who's no nearer than
+  the subject is still taken at once.
 - An actor who came nearer while hidden is picked up as soon as they're seen to move, even if they
   walked out in front of the passer-by. One who stands still looks like a second passer-by, and has
   to be in view for the delay. One who jumps nearer in plain view, at over 10 m/s, waits too, until

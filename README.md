@@ -33,10 +33,11 @@ The last reply shows that the actor was never soft (its time will differ):
 
     ok time=12034 focus=1518 near=1475 far=1563 eta=0 actor=1500 soft=no soft_moments=0 soft_ms=0 moments=none
 
-To get the same take every time, store the scene. Its first cues put the actor and the lens back,
-and `take` is cued for when they've settled:
+To get the same take every time, store the scene. Its first cues take any passers-by off and put
+the actor and the lens back, and `take` is cued for when they've settled:
 
 ```bash
+say cue clear 0 cross none
 say cue place 0 actor 2450
 say cue open 0 move iris 0
 say cue wide 0 move zoom 0
@@ -75,6 +76,7 @@ steps from the low end stop. A motor takes up to 10 steps a millisecond.
 | `stop` | Halts every motor, and ends following. |
 | `actor DISTANCE [TIME]` | Places the actor, or has them walk there. `actor none` takes them off. |
 | `cross DISTANCE TIME` | Has someone cross the shot at that distance, for that long. It's refused as `occupied` less than 100 mm from another passer-by, or from where the actor is now. The actor may still walk or be placed anywhere. |
+| `cross none` | Takes every passer-by off at once, if there are any. If that empties the stage, there's nobody to follow. Anyone who crosses afterward is someone new, even at the same distance in the same millisecond. |
 | `take` | Starts a new take, which clears the soft moments, so ask for the old ones first. |
 | `moments` | Adds `moments=FIRST-LAST,…`, the times of the take's latest 40 soft moments. |
 | `status` | Adds the state of the rangefinder, the lens and the motors. |
@@ -169,8 +171,8 @@ reply is `ok` and these fields. It comes at once, without waiting for a motor.
 - A pull keeps to its schedule, so with a lot of slack it starts unevenly. With `slack=1000`, the
   ring can wait for 100 ms, and then hurries to where it should be. An eased one does the same, so
   it may not start gently, or even land gently if it has barely the time.
-- `action` puts nothing back, so two takes are alike only if the first cues do. No cue can remove a
-  passer-by, so let any that are left finish crossing before the take.
+- `action` puts nothing back, so two takes are alike only if the first cues do. Begin with
+  `cross none`, or the last take's passers-by may still be there.
 
 ## What's proved
 

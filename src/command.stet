@@ -84,6 +84,7 @@ fn parse_playable(words: [Str]) -> Playable fails Refusal {
     ["actor", "none"] => :place_actor(none)
     ["actor", distance] => :place_actor(parse_distance(distance))
     ["actor", distance, time] => :walk_actor(parse_distance(distance), parse_time(time))
+    ["cross", "none"] => :clear_passers
     ["cross", distance, time] => :cross(parse_distance(distance), parse_time(time))
     ["take"] => :new_take
     else => fail :bad_command

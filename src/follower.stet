@@ -15,9 +15,10 @@ pub data Sighting {
   has_moved: Bool = false,      // The latest reading differs from the one before.
 }
 
-pub fn next_sighting(previous: Sighting?, reading: Distance) -> Sighting {
+// With `is_new`, the reading is of someone else even if it hasn't jumped.
+pub fn next_sighting(previous: Sighting?, reading: Distance, is_new: Bool = false) -> Sighting {
   last = previous else return Sighting { distance: reading }
-  if (reading - last.distance).abs() > max_stride {
+  if is_new or (reading - last.distance).abs() > max_stride {
     return Sighting { distance: reading, was_uncovered: reading > last.distance }
   }
 

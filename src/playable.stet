@@ -14,6 +14,7 @@ pub type Playable =
   | place_actor(Distance?)
   | walk_actor(to: Distance, duration: Millis)
   | cross(Distance, duration: Millis)
+  | clear_passers
   | new_take
 
 // The ring that it orders, if any.
@@ -30,7 +31,7 @@ pub fn Playable.ring(self) -> Ring? {
   match self {
     :move(ring, _, _) => ring
     :pull(_, _) | :pull_between(_, _, _) | :follow(_) => :focus
-    :place_actor(_) | :walk_actor(_, _) | :cross(_, _) | :new_take => none
+    :place_actor(_) | :walk_actor(_, _) | :cross(_, _) | :clear_passers | :new_take => none
   }
 }
 
@@ -47,6 +48,7 @@ pub fn Playable.play(self, edit rig: Rig) fails Refusal {
     :place_actor(distance) => rig.place_actor(distance)
     :walk_actor(to, duration) => rig.walk_actor(to, duration)
     :cross(distance, duration) => rig.cross(distance, duration)
+    :clear_passers => rig.clear_passers()
     :new_take => rig.start_take()
   }
 }

@@ -34,6 +34,7 @@ pub type Rig {
   settling_left: Millis = 0,  // how much longer the focus ring has to rest, since it last turned
   pub readonly stage: Stage = Stage(),
   sighting: Sighting? = none,  // who the rangefinder sees, whether or not focus is following it
+  was_cleared: Bool = false,   // The passers-by have been taken off since the latest reading.
   pub readonly soft_log: SoftLog = SoftLog(),
 
   // Where the actor was when the rangefinder last read them, or none if the stage has been empty
@@ -184,6 +185,7 @@ pub fn Rig.mount(edit self, mounted: Lens) {
     time: @time,
     stage: @stage,
     sighting: @sighting,
+    was_cleared: @was_cleared,
     soft_log: @soft_log,
     last_seen: @last_seen,
   }
@@ -457,6 +459,19 @@ pub fn Rig.cross(edit self, distance: Distance, duration: Millis) fails Refusal 
   @stage.cross(distance, duration)
 }
 
+// Takes every passer-by off at once.
+pub fn Rig.clear_passers(edit self) {
+  @stage.clear_passers()
+  @was_cleared = true
+
+  // As in place_actor, someone may have begun to cross by the next tick.
+  if @stage.range() is none {
+    @sighting = none
+    @last_seen = none
+    @plan.lose_subject()
+  }
+}
+
 // Lets one millisecond pass.
 pub fn Rig.tick(edit self) {
   claim @time == old @time + 1
@@ -627,7 +642,9 @@ pub fn Rig.tick(edit self) {
   @stage.tick()
   reading = @stage.range()
   if reading == @stage.actor() { @last_seen = reading }
-  @sighting = reading.map(distance => next_sighting(@sighting, distance))
+  is_new = @was_cleared and @stage.passers.any(passer => passer.distance == reading)
+  @was_cleared = false
+  @sighting = reading.map(distance => next_sighting(@sighting, distance, is_new))
   if reading is none { @plan.lose_subject() }
   @steer_focus()
   before = @motor(:focus).gear.position

@@ -76,6 +76,7 @@ test first_outcome {
   "cue a 0 move shutter 5"   => "bad_motor"
   "cue a 0 move iris far"    => "bad_position"
   "cue a 0 cross 0 5"        => "bad_distance"
+  "cue a 0 cross none 5"     => "bad_distance"
   "cue a 0 take two"         => "bad_command"
   "cue a 0 follow"           => "bad_command"
   "cue a 0"                  => "bad_command"
@@ -368,6 +369,7 @@ fn skipped_by(line: Str) -> Text {
     "cue place 9 actor 900",
     "cue walk 9 actor 800 100",
     "cue cross 9 cross 600 100",
+    "cue clear 9 cross none",
     "cue take 9 take",
     "action",
   ])
@@ -388,12 +390,13 @@ test skipped_by {
   "calibrate"         => "move pull rack follow iris zoom"
   "stop"              => "move pull rack follow iris zoom"
   "mount"             => "move pull rack follow iris zoom"
-  "cut"               => "move pull rack follow iris zoom place walk cross take"
+  "cut"               => "move pull rack follow iris zoom place walk cross clear take"
   "mount travel=0"    => ""
   "move iris 6000 1"  => ""
   "actor none"        => ""
   "actor 900 100"     => ""
   "cross 600 100"     => ""
+  "cross none"        => ""
   "take"              => ""
   "mark door"         => ""
   "unmark cup"        => ""
@@ -443,6 +446,7 @@ fn readme_take(beforehand: [Str]) -> List<Text> {
   pass(edit rig, 700)
   var shoot = Shoot(rig), seen = List<Text>()
   tell(edit shoot, [
+    "cue clear 0 cross none",
     "cue place 0 actor 2450",
     "cue open 0 move iris 0",
     "cue wide 0 move zoom 0",
@@ -458,12 +462,13 @@ fn readme_take(beforehand: [Str]) -> List<Text> {
     seen.push(ask(edit shoot, "moments").words().list()[2..10].join(" "))
   }
 
-  expect report(edit shoot, "cues").count(":done") == 8
+  expect report(edit shoot, "cues").count(":done") == 9
   seen
 }
 
-test "README.md's scene gives the same take, wherever the lens and the actor were left" {
+test "README.md's scene gives the same take, wherever the lens and the people were left" {
   first = readme_take([])
   expect readme_take(["move focus 6000", "move iris 6000", "move zoom 6000"]) == first
   expect readme_take(["actor 500", "follow 0", "actor 900 5000", "cross 700 1000"]) == first
+  expect readme_take(["cross 800 400000", "follow 0"]) == first
 }

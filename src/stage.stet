@@ -60,6 +60,8 @@ pub fn Stage.cross(edit self, distance: Distance, duration: Millis) fails Refusa
   @passers.push(Passer { distance, crossing: Ramp(duration) })
 }
 
+pub fn Stage.clear_passers(edit self) { @passers.clear() }
+
 // Whether everyone on stage is at least 100 mm from this distance.
 spec fn Stage.is_clear_at(self, distance: Distance) -> Bool {
   (if @actor() is some(actor) { (actor - distance).abs() >= 100 } else { true })

@@ -155,3 +155,15 @@ test "whoever crosses after cross none waits out the whole delay, whoever was th
     expect rig.subject() == if ms >= delay { distance } else { waiting_at }
   }
 }
+
+test "changing the lens just after cross none doesn't make a newcomer the last passer-by" {
+  var rig = preset_rig()
+  tell(edit rig, ["actor 2450", "cross 800 400000"])
+  pass(edit rig, 5000)
+  tell(edit rig, ["cross none", "cross 800 2900", "mount focal=100", "calibrate"])
+  pass(edit rig, 2000)
+  tell(edit rig, ["follow 3000"])
+  waiting_at = rig.subject()
+  pass(edit rig, 900)
+  expect rig.stage.range() == 800 and rig.subject() == waiting_at
+}

@@ -84,6 +84,13 @@ def shoot():
     report = ask(f"{2**63 - 1} cues")
     assert (report["running"], report["cues"].count(":too_many_people")) == ("no", 32), report
 
+    # A full stage is cleared at once, and then there's room again.
+    ask("actor none")
+    assert ask("status")["range"] == "4000"
+    ask("cross none")
+    assert ask("status")["range"] == "none"
+    ask("cross 4000 400")
+
     assert ask("status")["focus.stalls"] == "2"
     assert ask("mount") and ask("status")["focus.state"] == "uncalibrated"
 
