@@ -13,7 +13,7 @@ pub data Sighting {
   still_for: Int = 1,           // how many readings in a row have been just this distance
   was_uncovered: Bool = false,  // They appeared when someone nearer got out of the way.
   has_moved: Bool = false,      // The latest reading differs from the one before.
-}
+} where 1 <= still_for <= seen_for
 
 // With `is_new`, the reading is of someone else even if it hasn't jumped.
 pub fn next_sighting(previous: Sighting?, reading: Distance, is_new: Bool = false) -> Sighting {

@@ -40,6 +40,12 @@ pub fn Playable.play(self, edit rig: Rig) fails Refusal {
   claim rig.time == old rig.time
   claim every ring: Ring { @ring() == ring or rig.has_same_orders(ring, old rig) }
 
+  // After `cross none`, nobody is crossing until the next `cross`.
+  claim if self is :clear_passers { succeeds and rig.stage.passers.is_empty() }
+  claim if (old rig).stage.passers.is_empty() and self is not :cross(_, _) {
+    rig.stage.passers.is_empty()
+  }
+
   match self {
     :move(ring, position, timing) => rig.move(ring, position, timing)
     :pull(to, timing) => rig.pull(to, timing)

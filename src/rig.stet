@@ -60,7 +60,7 @@ pub type Rig {
 
   // A passer-by seems to have been in view for longer than they have only if the readings ran on
   // to them from the actor.
-  claim if @sighting is some(seen) {
+  claim if @sighting is some(seen) and not @was_cleared {
     @last_seen == seen.distance or any passer in @stage.passers {
       passer.distance == seen.distance
         and (seen.seen_for <= passer.crossing.elapsed() or is_beside(@last_seen, seen.distance))
@@ -114,14 +114,25 @@ pub type Rig {
     tick,
     steer_focus,
     place_actor,
+    clear_passers,
   ] { @motors == old @motors and @plan == old @plan }
 
   // Nothing else shifts a mark, drops a soft moment, or feeds the follower a reading.
   claim every method except [mount, mark, unmark] { identical(@scale, old @scale) }
   claim every method except [tick, start_take] { @soft_log == old @soft_log }
   claim every method except [tick] { @time == old @time }
-  claim every method except [tick, place_actor] {
-    @sighting == old @sighting and @last_seen == old @last_seen
+  claim every method except [tick, place_actor, clear_passers] {
+    @sighting == old @sighting and @last_seen == old @last_seen and @was_cleared == old @was_cleared
+  }
+
+  // Once nobody is crossing, it takes a `cross` to change that.
+  claim every method except [cross] {
+    if (old @stage).passers.is_empty() { @stage.passers.is_empty() }
+  }
+
+  // A passer-by is only given someone else's time if they begin just where the last reading was.
+  claim every method except [cross] {
+    if (old self).times_passers_fairly() { @times_passers_fairly() }
   }
 
   // Once focus has the actor, no command lets a passer-by in where they'd be taken for them.
@@ -153,6 +164,15 @@ spec fn Plan.orders(self) -> Plan {
 // Whether two places are within the 10 mm that the actor could cover between two readings.
 spec fn is_beside(a: Distance?, b: Distance?) -> Bool {
   a is some(first) and b is some(second) and (first - second).abs() <= 10
+}
+
+// Whether the time that would count toward picking a passer-by up is all their own.
+spec fn Rig.times_passers_fairly(self) -> Bool {
+  @was_cleared or every passer in @stage.passers {
+    if @sighting is some(seen) and seen.distance == passer.distance {
+      seen.still_for <= passer.crossing.elapsed()
+    }
+  }
 }
 
 pub fn Rig.new() -> Rig { fresh(Lens {}) }
@@ -428,18 +448,20 @@ pub fn Rig.stop(edit self) {
   for edit each in @motors { each.stop() }
 }
 
-pub fn Rig.place_actor(edit self, distance: Distance?) {
-  // It disturbs nothing, except that emptying the stage leaves nobody to follow.
-  claim @motors == old @motors
-  claim if @stage.range() is none and old @plan is :follow(was) {
-    @plan == :follow(Follower { ..was, has_someone: false })
-  } else {
-    @plan == old @plan
-  }
+// Whether nothing has been disturbed, except that emptying the stage leaves nobody to follow.
+spec fn Rig.has_only_restaged(self, before: Rig) -> Bool {
+  @motors == before.motors
+    and if @stage.range() is not none {
+      @plan == before.plan and @sighting == before.sighting and @last_seen == before.last_seen
+    } else if before.plan is :follow(was) {
+      @plan == :follow(Follower { ..was, has_someone: false })
+    } else {
+      @plan == before.plan
+    }
+}
 
-  claim if @stage.range() is not none {
-    @sighting == old @sighting and @last_seen == old @last_seen
-  }
+pub fn Rig.place_actor(edit self, distance: Distance?) {
+  claim @has_only_restaged(old self) and @was_cleared == old @was_cleared
 
   @stage.place_actor(distance)
 
@@ -456,11 +478,18 @@ pub fn Rig.walk_actor(edit self, to: Distance, duration: Millis) fails Refusal {
 }
 
 pub fn Rig.cross(edit self, distance: Distance, duration: Millis) fails Refusal {
+  claim if (old self).times_passers_fairly() and @sighting?.distance != distance {
+    @times_passers_fairly()
+  }
+
   @stage.cross(distance, duration)
 }
 
 // Takes every passer-by off at once.
 pub fn Rig.clear_passers(edit self) {
+  claim @stage.passers.is_empty() and @stage.actor() == (old @stage).actor()
+  claim @has_only_restaged(old self) and @was_cleared
+
   @stage.clear_passers()
   @was_cleared = true
 
@@ -596,6 +625,23 @@ pub fn Rig.tick(edit self) {
     not @has_someone()
   }
 
+  // Wherever the actor has walked, a brief passer-by isn't picked up unless they've taken someone's
+  // place in this very millisecond.
+  claim if (old self).times_passers_fairly()
+      and old @plan is :follow(was)
+      and not was.has_someone
+      and @stage.range() != @stage.actor()
+      and is_only_briefly_blocked(@stage, was.delay)
+      and @stage.range() is some(reading)
+      and not has_stepped(old @sighting, reading) {
+    not @has_someone()
+  }
+
+  // Whoever crosses after `cross none` is someone new, wherever the last reading was.
+  claim if old @was_cleared and @is_reading_a_passer() {
+    @sighting is some(seen) and seen.seen_for == 1 and seen.still_for == 1 and not seen.has_moved
+  }
+
   // While the subject is in view, the ring closes on their position, and then stays put.
   claim if @has_someone() and @subject() is some(subject) and @stage.range() == subject {
     @motor(:focus).state is :calibrated(_, move)
@@ -613,10 +659,12 @@ pub fn Rig.tick(edit self) {
 
   // While someone is being followed, an actor in view is followed at once if they're no nearer than
   // the subject, or if they've just been seen to move and are within the follower's reach. With
-  // nobody to follow, it's enough that they move.
+  // nobody to follow, it's enough that they move. Just after `cross none`, one who's exactly where
+  // a passer-by is can't be seen to move, since that passer-by is someone new.
   claim if old @plan is :follow(was) and @stage.actor() is some(actor) and @stage.range() == actor {
     if (was.has_someone and actor >= was.subject)
         or (has_stepped(old @sighting, actor)
+          and not (old @was_cleared and @is_reading_a_passer())
           and (not was.has_someone or actor >= was.reach - 10)) {
       @has_someone() and @subject() == actor
     }
@@ -654,8 +702,12 @@ pub fn Rig.tick(edit self) {
   if @is_soft() { @soft_log.record(@time) }
 }
 
-spec fn has_stepped(last: Sighting?, actor: Distance) -> Bool {
-  last?.distance != actor and is_beside(last?.distance, actor)
+spec fn has_stepped(last: Sighting?, to: Distance) -> Bool {
+  last?.distance != to and is_beside(last?.distance, to)
+}
+
+spec fn Rig.is_reading_a_passer(self) -> Bool {
+  any passer in @stage.passers { @stage.range() == passer.distance }
 }
 
 // Whether any passer-by whom the rangefinder is reading has been there for less than the delay.
