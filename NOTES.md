@@ -1,10 +1,7 @@
 # Notes
 
 ## Open questions about the spec
-- What should an eased move do when its curve is too fast for the motor? The ticket doesn't say. At
-  its halfway point it turns twice as fast as an even one, and a motor has only 10 steps a
-  millisecond. For now it's refused as `too_fast`, since it would otherwise leave its curve or end
-  late, against rule 4. So 3,000 steps take at least 600 ms with `ease`, and 304 ms without.
+None.
 
 ## Rules that must always hold
 1. A calibrated motor never drives past its end stops.
@@ -12,7 +9,9 @@
 3. A mark lands on the same lens position from either direction.
 4. A pull that's accepted takes the time that was set.
 5. An obstruction shorter than the chosen delay never pulls focus off the actor. While a followed
-   actor stands still, no brief passer-by moves focus, at any distance.
+   actor stands still, no brief passer-by moves focus, at any distance. But someone who takes
+   another's place, within 10 mm from one millisecond to the next, is taken for them, except as rule
+   14 says, or if they cross just after `cross none`.
 6. No soft moment goes unreported, even if it falls between two replies, until `take` clears it.
 7. A numbered command that the network repeats or delays isn't carried out twice or out of order.
    That leaves out questions, which change nothing. It holds only for its 10 seconds, which run from
@@ -52,8 +51,6 @@
   followed and they stepped in front somewhere that the actor couldn't have reached.
 - Focus doesn't guess where a hidden actor has gone. So one who keeps walking behind someone can go
   soft until they're seen again.
-- A reading within 10 mm of the one a millisecond before is taken to be the same person. So when the
-  actor walks right through a passer-by and behind them, focus waits where the two met.
 - Following starts with the subject where the marks suggest that focus is. A change to the marks
   turns the ring only once someone is being followed and is in view.
 - An `actor none` that empties the stage leaves nobody to follow at once, even if someone enters in

@@ -72,7 +72,7 @@ steps from the low end stop. A motor takes up to 10 steps a millisecond.
 | `marks` | Adds `marks=NAME:POSITION:DISTANCE,…` to the reply. |
 | `pull TO [TIME [ease]]` | Pulls focus to a mark or a distance. A distance is interpolated between the marks, so more marks make it more exact. |
 | `pull FROM TO TIME [ease]` | Hurries to FROM, and then takes TIME to reach TO. Only that part is eased. |
-| `follow DELAY` | Follows the rangefinder, and ignores anyone who's in front for less than DELAY. Sent while following, it only changes the delay. |
+| `follow DELAY` | Follows the rangefinder, and ignores anyone who's in front for less than DELAY, unless they take another's place (see Limits). Sent while following, it only changes the delay. |
 | `stop` | Halts every motor, and ends following. |
 | `actor DISTANCE [TIME]` | Places the actor, or has them walk there. `actor none` takes them off. |
 | `cross DISTANCE TIME` | Has someone cross the shot at that distance, for that long. It's refused as `occupied` less than 100 mm from another passer-by, or from where the actor is now. The actor may still walk or be placed anywhere. |
@@ -159,6 +159,13 @@ reply is `ok` and these fields. It comes at once, without waiting for a motor.
 
 ## Limits
 
+- Someone who takes another's place, within 10 mm from one millisecond to the next, is taken for
+  them. So if a followed actor walks through a passer-by and on behind them, focus waits on that
+  passer-by, however brief they are. There are two exceptions. Time in view before `follow` counts
+  only from when the reading last changed, and anyone who crosses after `cross none` is someone new.
+- With too few marks, a pull to a distance lands wide, and `follow` can turn focus off a sharp actor
+  and leave them soft. With none, `pull 3000` focuses the default lens at 3.8 m. Add marks near
+  where the actor will be.
 - Each passer-by restarts the wait for an actor who's standing still and hasn't been picked up. So a
   busy foreground can keep that actor soft for as long as it lasts.
 - While someone is being followed, a farther reading is still taken at once. That includes a
@@ -167,12 +174,17 @@ reply is `ok` and these fields. It comes at once, without waiting for a motor.
 - Nothing is followed toward the camera at over 10 m/s, unless the delay is under 2 ms, which
   ignores nobody.
 - A numbered command is protected only for its 10 seconds. A copy that comes later is carried out,
-  even if its sender has been polling without numbers.
+  even if its sender has been polling without numbers, or with none higher than its latest command's.
 - A pull keeps to its schedule, so with a lot of slack it starts unevenly. With `slack=1000`, the
   ring can wait for 100 ms, and then hurries to where it should be. An eased one does the same, so
   it may not start gently, or even land gently if it has barely the time.
 - `action` puts nothing back, so two takes are alike only if the first cues do. Begin with
   `cross none`, or the last take's passers-by may still be there.
+- A cued `move` or `pull TO` may be `too_fast` when it's played, though `action` was accepted. The
+  take then runs without it, so read `cues` after a take.
+- A passer-by's place is still `occupied` in their last millisecond. After `cue a 0 cross 800 400`,
+  the next can cross there at 401, and not at 400.
+- F-numbers are in tenths, so `mount aperture=0.95-16` is refused as `bad_lens`.
 
 ## What's proved
 
@@ -206,8 +218,7 @@ several rules share it.
 - A calibrated ring never turns away from where it's being sent, or goes past it. In
   `pull FROM TO TIME`, it's sent to FROM and then to TO, so it may turn round at FROM.
 - Marks never contradict each other, and the position for a distance is between the marks around it.
-  How near the lens then is to that distance is only tested, and depends on the marks. With none,
-  `pull 3000` focuses the default lens at 3.8 m.
+  How near the lens then is to that distance is only tested, and depends on the marks.
 
 **Following.** The *subject* is the distance that's being followed, and a passer-by is *brief* until
 they've been there for the delay. Two readings in a row that are within 10 mm count as one person.

@@ -1,5 +1,8 @@
 # Reviews
 
+The owner has since decided everything that these two reviews raised. Gaps 1, 6 and 9 are mended,
+and `cross none` cures the retake in 7. The rest stays as it is, and README.md or NOTES.md says so.
+
 ## 2027-01-09, after `ease` (186ab8d)
 
 No bug was found. Some gaps that could hurt a crew are below, for the owner to decide.

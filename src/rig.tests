@@ -64,6 +64,7 @@ test "a lens that's refused leaves the old one calibrated" {
     "focal=70-24",
     "aperture=22-2",
     "aperture=2.85",
+    "aperture=0.95-16",
     "close=100",
     "close=1000000",
     "travel=0",
@@ -863,6 +864,20 @@ test "something that comes at 11 m/s is picked up only once it has stood for the
   expect rig.subject() == 3000
   pass(edit rig, 1)
   expect rig.subject() == 800
+}
+
+test "with too few marks, follow turns focus off a sharp actor, and a mark there cures it" {
+  var rig = preset_rig()
+  tell(edit rig, ["move focus 3000", "actor 1142"])
+  pass(edit rig, 700)
+  expect status(edit rig, "focus soft") == "1142 no"
+  var marked = copy rig
+  tell(edit rig, ["follow 500"])
+  tell(edit marked, ["mark here", "follow 500"])
+  pass(edit rig, 700)
+  pass(edit marked, 700)
+  expect status(edit rig, "focus soft") == "1184 yes"
+  expect status(edit marked, "focus soft") == "1142 no"
 }
 
 test "with a lot of slack, a pull waits for it and then hurries back to its schedule" {

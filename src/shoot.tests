@@ -238,6 +238,18 @@ test "cut leaves whatever is following, walking or crossing to carry on" {
   expect status(edit shoot, "actor subject") == "2000 2000"
 }
 
+test "a passer-by's place is still occupied in their last millisecond" {
+  var shoot = marked_shoot()
+  tell(edit shoot, [
+    "cue a 0 cross 800 400",
+    "cue b 400 cross 800 400",
+    "cue c 401 cross 800 400",
+    "action",
+  ])
+  run_to(edit shoot, 401)
+  expect report(edit shoot, "cues") == "a:0:done,b:400:occupied,c:401:done"
+}
+
 test "a cued cross none makes way for a quick retake's passer-by" {
   var shoot = marked_shoot()
   tell(edit shoot, ["cue clear 0 cross none", "cue x 1200 cross 800 3000", "action"])
