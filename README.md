@@ -221,12 +221,15 @@ several rules share it.
   How near the lens then is to that distance is only tested, and depends on the marks.
 
 **Following.** The *subject* is the distance that's being followed, and a passer-by is *brief* until
-they've been there for the delay. Two readings in a row that are within 10 mm count as one person.
-So if the actor walks through a passer-by and on behind them, that passer-by is taken for the actor.
-If focus is following by then, they can take it without waiting for the delay.
+they've been there for the delay. Two readings in a row that are within 10 mm count as one person,
+as Limits says. So if the actor walks through a passer-by and on behind them while focus is
+following, that passer-by is taken for the actor, and needn't wait for the delay.
 - There's nobody to follow when following starts, and whenever the stage is empty. The subject then
-  stays as it was until someone is picked up, which is just when they're seen to move or have been
-  in view for the delay. Counting how long they've been in view is only tested.
+  stays as it was until someone is picked up, which is just when they're seen to move or the reading
+  has stood still for the delay. Counting that time is only tested.
+- Wherever the actor walked before, a brief passer-by isn't picked up, unless they take someone's
+  place in that very millisecond. That leaves out a scene in which someone began to cross exactly
+  where the last reading was, with no `cross none` in that millisecond.
 - Once the stage has been empty, and so long as every passer-by is brief, nobody is picked up before
   the actor is seen.
 - Once the actor is in view and followed, the subject stays on them for as long as they stand still
@@ -235,6 +238,10 @@ If focus is following by then, they can take it without waiting for the delay.
   10 mm of where the actor was last seen. The other is farther off, though never past an actor who's
   on stage.
 - A `cross` is accepted just when there's room, and nobody is less than 100 mm from it.
+- `cross none` is always accepted, and then nobody is crossing until the next `cross`. It leaves the
+  actor, the motors, the marks and the soft moments alone. A passer-by who's read in the next
+  millisecond is someone new, with no time in view. That a hidden actor reappears just as if the
+  crossings had run out is only tested.
 - While the person who's followed is in view, the ring gets nearer each millisecond to the position
   that the marks give for them, and stays put once it's there. That it's quick enough to keep a
   walking actor sharp is only tested.
@@ -242,7 +249,8 @@ If focus is following by then, they can take it without waiting for the delay.
   only finishes the turn that it was making.
 - While someone is being followed, an actor in view who's no nearer than the subject is followed at
   once. A nearer one is followed as soon as they're seen to move, if they've kept to 10 m/s since
-  they were last followed.
+  they were last followed. Just after `cross none`, one who's exactly where a new passer-by is isn't
+  seen to move.
 - Two things are only tested: the subject that following starts with, and picking up an actor who
   came nearer while hidden and then stands still for the delay.
 
@@ -280,7 +288,7 @@ If focus is following by then, they can take it without waiting for the delay.
 - Reading a datagram as a number and a command. That includes where `ease` is read, and that
   commands without it do what they did before.
 - Handing a command to the right part of the rig or the cue list, with the values that were sent,
-  such as a `pull`'s TIME and `ease`. That's proved only for `move`, `stop` and `cut`.
+  such as a `pull`'s TIME and `ease`. That's proved only for `move`, `stop`, `cut` and `cross none`.
 - The scene itself: that the actor stands and walks where they're told, and that a passer-by stays
   for all of their time.
 
