@@ -235,3 +235,15 @@ test "with anything after its word, it isn't a question, and uses up its number"
   expect link.send("3 stop").starts_with("3 ok ")
   expect link.send(line).starts_with("2 error stale ")
 }
+
+test "leading zeros and spaces don't hide a repeat, and a number by itself is used up" {
+  var link = Link {}
+  first = link.send("007 actor 2000")
+  expect first.starts_with("7 ok ")
+  _ = link.send("actor 3000")
+  expect link.send("7  actor   2000") == first
+  expect field(link.send("status"), "actor") == "3000"
+  expect link.send("8").starts_with("8 error bad_command ")
+  expect link.send("8 stop").starts_with("8 error stale ")
+  expect link.send("0 marks").starts_with("0 ok ")
+}

@@ -1003,3 +1003,92 @@ test preset_outcome {
   "move iris 10 5 ease"          => "ok"
   "pull door 0 ease"             => "ok"
 }
+
+test "stop leaves a motor calibrated if it's only putting its ring back" {
+  var rig = preset_rig()
+  tell(edit rig, ["calibrate focus"])
+  pass(edit rig, 1100)
+  expect status(edit rig, "focus.state focus.position") == "moving 5630"
+  tell(edit rig, ["stop"])
+  pass(edit rig, 900)
+  expect status(edit rig, "focus.state focus.position") == "ready 5630"
+  tell(edit rig, ["pull door"])
+  pass(edit rig, 200)
+  expect status(edit rig, "focus.position focus.stalls") == "4500 4"
+}
+
+test "a pull to where focus is already still takes its time" {
+  var rig = preset_rig()
+  tell(edit rig, ["pull door 1000 ease"])
+  expect status(edit rig, "eta focus.state") == "1000 moving"
+  pass(edit rig, 999)
+  expect status(edit rig, "focus.position") == "4500"
+  expect outcome(edit rig, "mark here") == "moving"
+  pass(edit rig, 1)
+  expect status(edit rig, "eta focus.state") == "0 ready"
+  tell(edit rig, ["mark here"])
+}
+
+test "a prime's zoom ring turns, but does nothing" {
+  var rig = preset_rig()
+  expect status(edit rig, "focal near far") == "100 2429 2486"
+  tell(edit rig, ["move zoom 6000"])
+  pass(edit rig, 700)
+  expect status(edit rig, "zoom.position focal near far") == "6000 100 2429 2486"
+}
+
+// Returns the preset rig a second after it began to follow an actor at 2,450 mm.
+fn following_at_door() -> Rig {
+  var rig = preset_rig()
+  tell(edit rig, ["actor 2450", "follow 500"])
+  pass(edit rig, 1000)
+  rig
+}
+
+test "a change to the marks turns the ring only once the actor is back in view" {
+  var rig = following_at_door()
+  tell(edit rig, ["cross 800 400"])
+  pass(edit rig, 100)
+  tell(edit rig, ["unmark door"])
+  pass(edit rig, 300)
+  expect status(edit rig, "range focus.position") == "800 4497"
+  pass(edit rig, 600)
+  expect status(edit rig, "focus.position subject soft") == "4696 2450 yes"
+}
+
+test "a shorter delay counts the time that a passer-by has already been there" {
+  var rig = following_at_door()
+  tell(edit rig, ["cross 800 400"])
+  pass(edit rig, 300)
+  tell(edit rig, ["follow 200"])
+  for (wait, subject) in [(0, "2450"), (1, "800"), (99, "800"), (1, "2450")] {
+    pass(edit rig, wait)
+    expect status(edit rig, "subject") == subject
+  }
+}
+
+test "someone who crosses for no time is gone before the follower's next reading" {
+  var rig = preset_rig()
+  tell(edit rig, ["actor 2450", "follow 0"])
+  pass(edit rig, 100)
+  tell(edit rig, ["cross 800 0"])
+  expect status(edit rig, "range") == "800"
+  expect outcome(edit rig, "cross 850 10") == "occupied"
+  pass(edit rig, 1)
+  expect status(edit rig, "range subject") == "2450 2450"
+  tell(edit rig, ["cross 850 10"])
+}
+
+test "changing the lens leaves the people and the soft moments to carry on" {
+  var rig = preset_rig()
+  tell(edit rig, ["actor 4000", "actor 2000 1000", "cross 800 600"])
+  pass(edit rig, 500)
+  tell(edit rig, ["mount"])
+  expect status(edit rig, "actor range focus.state") == "3000 800 uncalibrated"
+  pass(edit rig, 100)
+  expect status(edit rig, "range") == "800"
+  pass(edit rig, 1)
+  expect status(edit rig, "range") == "2798"
+  pass(edit rig, 399)
+  expect status(edit rig, "actor soft_moments soft_ms") == "2000 1 1000"
+}
