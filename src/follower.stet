@@ -1,32 +1,8 @@
-// Decides which rangefinder readings are the actor. It gets one each millisecond, and isn't told
-// who is who.
+// Decides which of the rangefinder's sightings are the actor. It gets one each millisecond, and
+// never sees the stage itself.
 import ./optics { Distance }
 import ./ramp { Millis }
-
-// A reading that changes by more millimeters than this is someone else. It's 10 m/s, a sprint.
-const max_stride = 10
-
-// One person, for as long as the readings have been following them without a jump.
-pub data Sighting {
-  distance: Distance,
-  seen_for: Int = 1,
-  still_for: Int = 1,           // how many readings in a row have been just this distance
-  was_uncovered: Bool = false,  // They appeared when someone nearer got out of the way.
-  has_moved: Bool = false,      // The latest reading differs from the one before.
-} where 1 <= still_for <= seen_for
-
-// With `is_new`, the reading is of someone else even if it hasn't jumped.
-pub fn next_sighting(previous: Sighting?, reading: Distance, is_new: Bool = false) -> Sighting {
-  last = previous else return Sighting { distance: reading }
-  if is_new or (reading - last.distance).abs() > max_stride {
-    return Sighting { distance: reading, was_uncovered: reading > last.distance }
-  }
-
-  var same = Sighting { ..last, distance: reading, has_moved: reading != last.distance }
-  same.seen_for += 1
-  same.still_for = if same.has_moved { 1 } else { last.still_for + 1 }
-  same
-}
+import ./rangefinder { Sighting, max_stride }
 
 pub data Follower {
   subject: Distance,  // the distance to focus on
@@ -41,6 +17,9 @@ pub data Follower {
 pub fn Follower.new(subject: Distance, delay: Millis) -> Follower {
   Follower { subject, reach: subject, delay }
 }
+
+// Leaves nobody to follow, and `subject` as it was.
+pub fn Follower.wait_for_someone(edit self) { @has_someone = false }
 
 pub fn Follower.see(edit self, sighting: Sighting) {
   // With nobody to follow, it waits for someone to move or stand for the delay, nearer or farther.

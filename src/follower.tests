@@ -4,7 +4,7 @@ fn subjects(delay: Millis, readings: [Distance]) -> List<Int> {
   var sighting = Sighting { distance: 3000 }
   var result = List<Int>()
   for reading in readings {
-    sighting = next_sighting(sighting, reading)
+    sighting = sighting.next(reading)
     follower.see(sighting)
     result.push(follower.subject)
   }

@@ -1,10 +1,11 @@
 // The whole simulation. It uses no clock or network, and moves on one millisecond at a time.
-import ./follower { Follower, Sighting, next_sighting }
+import ./follower { Follower }
 import ./gear { Gear }
 import ./lens { Lens, Ring, Steps }
 import ./motor { Motor, Reckoning }
 import ./optics { Distance, Setting, infinity }
 import ./ramp { Millis, Timing }
+import ./rangefinder { Rangefinder, Sighting }
 import ./refusal { Refusal }
 import ./scale { Point, Scale, Target }
 import ./soft_log { SoftLog }
@@ -20,11 +21,6 @@ type Plan =
   | then_pull(to: Steps, Timing)  // It's on its way to the start of a pull.
   | follow(Follower)
 
-// Leaves nobody to follow. The subject's distance stays as it was.
-fn Plan.lose_subject(edit self) {
-  if edit self is :follow(follower) { follower.has_someone = false }
-}
-
 pub type Rig {
   pub readonly time: Int = 0,  // milliseconds since the start
   pub readonly lens: Lens,
@@ -33,14 +29,8 @@ pub type Rig {
   plan: Plan = :nothing,
   settling_left: Millis = 0,  // how much longer the focus ring has to rest, since it last turned
   pub readonly stage: Stage = Stage(),
-  sighting: Sighting? = none,  // who the rangefinder sees, whether or not focus is following it
-  was_cleared: Bool = false,   // The passers-by have been taken off since the latest reading.
+  rangefinder: Rangefinder = Rangefinder(),
   pub readonly soft_log: SoftLog = SoftLog(),
-
-  // Where the actor was when the rangefinder last read them, or none if the stage has been empty
-  // since. It's for the claims, and the controller mustn't look. A ProofOnly would see to that, but
-  // then tests couldn't compare two rigs.
-  last_seen: Distance? = none,
 }
   // Every motor is geared to the lens that's mounted now.
   claim every each in @motors {
@@ -60,17 +50,16 @@ pub type Rig {
 
   // A passer-by seems to have been in view for longer than they have only if the readings ran on
   // to them from the actor.
-  claim if @sighting is some(seen) and not @was_cleared {
-    @last_seen == seen.distance or any passer in @stage.passers {
+  claim if @rangefinder.sighting is some(seen) and not @rangefinder.was_cleared {
+    @rangefinder.last_seen == seen.distance or any passer in @stage.passers {
       passer.distance == seen.distance
-        and (seen.seen_for <= passer.crossing.elapsed() or is_beside(@last_seen, seen.distance))
+        and (seen.seen_for <= passer.crossing.elapsed()
+          or is_beside(@rangefinder.last_seen, seen.distance))
     }
   }
 
   // On an empty stage there's nobody to follow, and nobody to take the next person for.
-  claim if @stage.range() is none {
-    not @has_someone() and @sighting is none and @last_seen is none
-  }
+  claim if @stage.range() is none { not @has_someone() and @rangefinder == Rangefinder() }
 
   // A calibrated motor never drives against an end stop.
   claim every method except [mount] {
@@ -121,9 +110,7 @@ pub type Rig {
   claim every method except [mount, mark, unmark] { identical(@scale, old @scale) }
   claim every method except [tick, start_take] { @soft_log == old @soft_log }
   claim every method except [tick] { @time == old @time }
-  claim every method except [tick, place_actor, clear_passers] {
-    @sighting == old @sighting and @last_seen == old @last_seen and @was_cleared == old @was_cleared
-  }
+  claim every method except [tick, place_actor, clear_passers] { @rangefinder == old @rangefinder }
 
   // Once nobody is crossing, it takes a `cross` to change that.
   claim every method except [cross] {
@@ -168,8 +155,8 @@ spec fn is_beside(a: Distance?, b: Distance?) -> Bool {
 
 // Whether the time that would count toward picking a passer-by up is all their own.
 spec fn Rig.times_passers_fairly(self) -> Bool {
-  @was_cleared or every passer in @stage.passers {
-    if @sighting is some(seen) and seen.distance == passer.distance {
+  @rangefinder.was_cleared or every passer in @stage.passers {
+    if @rangefinder.sighting is some(seen) and seen.distance == passer.distance {
       seen.still_for <= passer.crossing.elapsed()
     }
   }
@@ -204,10 +191,8 @@ pub fn Rig.mount(edit self, mounted: Lens) {
     ..fresh(mounted),
     time: @time,
     stage: @stage,
-    sighting: @sighting,
-    was_cleared: @was_cleared,
+    rangefinder: @rangefinder,
     soft_log: @soft_log,
-    last_seen: @last_seen,
   }
 }
 
@@ -331,7 +316,7 @@ spec fn Rig.has_actor(self) -> Bool {
   @has_someone()
     and @stage.actor() is some(actor)
     and @subject() == actor
-    and @last_seen == actor
+    and @rangefinder.last_seen == actor
     and every passer in @stage.passers { passer.distance >= actor or passer.distance < actor - 10 }
 }
 
@@ -452,7 +437,9 @@ pub fn Rig.stop(edit self) {
 spec fn Rig.has_only_restaged(self, before: Rig) -> Bool {
   @motors == before.motors
     and if @stage.range() is not none {
-      @plan == before.plan and @sighting == before.sighting and @last_seen == before.last_seen
+      @plan == before.plan
+        and @rangefinder.sighting == before.rangefinder.sighting
+        and @rangefinder.last_seen == before.rangefinder.last_seen
     } else if before.plan is :follow(was) {
       @plan == :follow(Follower { ..was, has_someone: false })
     } else {
@@ -461,16 +448,19 @@ spec fn Rig.has_only_restaged(self, before: Rig) -> Bool {
 }
 
 pub fn Rig.place_actor(edit self, distance: Distance?) {
-  claim @has_only_restaged(old self) and @was_cleared == old @was_cleared
+  claim @has_only_restaged(old self)
+  claim if @stage.range() is not none { @rangefinder == old @rangefinder }
 
   @stage.place_actor(distance)
+  forget_if_empty(@stage, edit @rangefinder, edit @plan)
+}
 
-  // This can't wait for the next tick, since someone may have begun to cross by then.
-  if @stage.range() is none {
-    @sighting = none
-    @last_seen = none
-    @plan.lose_subject()
-  }
+// An empty stage leaves nobody to follow, and nobody to take the next person for. A command that
+// empties it can't leave this to the next tick, since someone may have begun to cross by then.
+fn forget_if_empty(stage: Stage, edit rangefinder: Rangefinder, edit plan: Plan) {
+  if not stage.is_empty() { return }
+  rangefinder = Rangefinder()
+  if edit plan is :follow(follower) { follower.wait_for_someone() }
 }
 
 pub fn Rig.walk_actor(edit self, to: Distance, duration: Millis) fails Refusal {
@@ -478,7 +468,7 @@ pub fn Rig.walk_actor(edit self, to: Distance, duration: Millis) fails Refusal {
 }
 
 pub fn Rig.cross(edit self, distance: Distance, duration: Millis) fails Refusal {
-  claim if (old self).times_passers_fairly() and @sighting?.distance != distance {
+  claim if (old self).times_passers_fairly() and @rangefinder.sighting?.distance != distance {
     @times_passers_fairly()
   }
 
@@ -488,17 +478,16 @@ pub fn Rig.cross(edit self, distance: Distance, duration: Millis) fails Refusal 
 // Takes every passer-by off at once.
 pub fn Rig.clear_passers(edit self) {
   claim @stage.passers.is_empty() and @stage.actor() == (old @stage).actor()
-  claim @has_only_restaged(old self) and @was_cleared
+  claim @has_only_restaged(old self) and @awaits_a_newcomer()
 
   @stage.clear_passers()
-  @was_cleared = true
+  @rangefinder.note_clearing()
+  forget_if_empty(@stage, edit @rangefinder, edit @plan)
+}
 
-  // As in place_actor, someone may have begun to cross by the next tick.
-  if @stage.range() is none {
-    @sighting = none
-    @last_seen = none
-    @plan.lose_subject()
-  }
+// Whether a passer-by in the next reading can't be anyone who has been read before.
+spec fn Rig.awaits_a_newcomer(self) -> Bool {
+  @rangefinder.was_cleared or @rangefinder.sighting is none
 }
 
 // Lets one millisecond pass.
@@ -588,7 +577,7 @@ pub fn Rig.tick(edit self) {
     @subject() is some(now)
       and (now == was.subject
         or was.subject < now <= (@stage.actor() else infinity)
-        or is_beside(@last_seen, now))
+        or is_beside(@rangefinder.last_seen, now))
   }
 
   // Focus has the actor once it follows a reading of them, and while they stand still, no brief
@@ -609,9 +598,9 @@ pub fn Rig.tick(edit self) {
   claim if old @plan is :follow(was)
       and is_only_briefly_blocked(@stage, was.delay)
       and @stage.actor() == was.subject
-      and old @last_seen == was.subject
+      and old @rangefinder.last_seen == was.subject
       and (@stage.range() == was.subject or not is_beside(@stage.range(), was.subject)) {
-    @subject() == was.subject and @last_seen == was.subject
+    @subject() == was.subject and @rangefinder.last_seen == was.subject
   }
 
   // With nobody to follow, the subject stays as it was.
@@ -620,7 +609,7 @@ pub fn Rig.tick(edit self) {
   // Once the stage has been empty, no brief passer-by is picked up before the actor is seen.
   claim if old @plan is :follow(was)
       and not was.has_someone
-      and @last_seen is none
+      and @rangefinder.last_seen is none
       and is_only_briefly_blocked(@stage, was.delay) {
     not @has_someone()
   }
@@ -633,13 +622,16 @@ pub fn Rig.tick(edit self) {
       and @stage.range() != @stage.actor()
       and is_only_briefly_blocked(@stage, was.delay)
       and @stage.range() is some(reading)
-      and not has_stepped(old @sighting, reading) {
+      and not has_stepped(old @rangefinder.sighting, reading) {
     not @has_someone()
   }
 
   // Whoever crosses after `cross none` is someone new, wherever the last reading was.
-  claim if old @was_cleared and @is_reading_a_passer() {
-    @sighting is some(seen) and seen.seen_for == 1 and seen.still_for == 1 and not seen.has_moved
+  claim if (old self).awaits_a_newcomer() and @is_reading_a_passer() {
+    @rangefinder.sighting is some(seen)
+      and seen.seen_for == 1
+      and seen.still_for == 1
+      and not seen.has_moved
   }
 
   // While the subject is in view, the ring closes on their position, and then stays put.
@@ -663,8 +655,8 @@ pub fn Rig.tick(edit self) {
   // a passer-by is can't be seen to move, since that passer-by is someone new.
   claim if old @plan is :follow(was) and @stage.actor() is some(actor) and @stage.range() == actor {
     if (was.has_someone and actor >= was.subject)
-        or (has_stepped(old @sighting, actor)
-          and not (old @was_cleared and @is_reading_a_passer())
+        or (has_stepped(old @rangefinder.sighting, actor)
+          and not (old @rangefinder.was_cleared and @is_reading_a_passer())
           and (not was.has_someone or actor >= was.reach - 10)) {
       @has_someone() and @subject() == actor
     }
@@ -680,20 +672,17 @@ pub fn Rig.tick(edit self) {
       and if @stage.actor() is some(actor) and actor >= was.reach - 10 { actor >= now.reach }
   }
 
-  claim @last_seen == if @stage.range() == @stage.actor() { @stage.actor() } else { old @last_seen }
-  claim @sighting?.distance == @stage.range()
+  claim @rangefinder.last_seen
+    == if @stage.range() == @stage.actor() { @stage.actor() } else { old @rangefinder.last_seen }
+  claim @rangefinder.sighting?.distance == @stage.range()
 
   // Every millisecond that ends with the actor soft is counted, and no other.
   claim @soft_log.total_ms == old @soft_log.total_ms + if @is_soft() { 1 } else { 0 }
 
   @time += 1
   @stage.tick()
-  reading = @stage.range()
-  if reading == @stage.actor() { @last_seen = reading }
-  is_new = @was_cleared and @stage.passers.any(passer => passer.distance == reading)
-  @was_cleared = false
-  @sighting = reading.map(distance => next_sighting(@sighting, distance, is_new))
-  if reading is none { @plan.lose_subject() }
+  forget_if_empty(@stage, edit @rangefinder, edit @plan)
+  @rangefinder.take_reading(@stage)
   @steer_focus()
   before = @motor(:focus).gear.position
   for edit each in @motors { each.tick() }
@@ -733,9 +722,9 @@ fn Rig.steer_focus(edit self) {
   }
 
   claim @changed_only(:focus, old self) and @motor(:focus).gear == (old self).motor(:focus).gear
-  claim if old @plan is :follow(was) { @plan == :follow(after_seeing(was, @sighting)) }
+  claim if old @plan is :follow(was) { @plan == :follow(after_seeing(was, @rangefinder.sighting)) }
   claim if @plan is :follow(follower) {
-    if follower.has_someone and @sighting?.distance == follower.subject {
+    if follower.has_someone and @rangefinder.sighting?.distance == follower.subject {
       @motor(:focus).state is :calibrated(_, move)
         and move.goal == @scale.position_for(follower.subject)
         and move.is_hurried(@motor(:focus).gear)
@@ -750,7 +739,7 @@ fn Rig.steer_focus(edit self) {
       @plan = :nothing
       @motors[Int(Ring.focus)].move_to(to, timing.duration, timing.curve)
     }
-    :follow(follower) => if @sighting is some(seen) {
+    :follow(follower) => if @rangefinder.sighting is some(seen) {
       var next = follower
       next.see(seen)
       @plan = :follow(next)

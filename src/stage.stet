@@ -28,6 +28,12 @@ pub fn Stage.actor(self) -> Distance? {
   if from < to { to - left } else { to + left }
 }
 
+pub fn Stage.is_empty(self) -> Bool {
+  claim result == (@range() is none)
+
+  @walk is none and @passers.is_empty()
+}
+
 // What the rangefinder reads, which is whoever is nearest. It reads nothing on an empty stage.
 pub fn Stage.range(self) -> Distance? {
   claim if @actor() is some(actor) { result is some(reading) and reading <= actor }
