@@ -504,15 +504,8 @@ pub fn Rig.tick(edit self) {
     }
   }
 
-  // Left alone, a move keeps its goal and counts down to it.
-  claim every ring: Ring {
-    if (old self).motor(ring).state is :calibrated(_, was)
-        and (ring != :focus or old @plan is :nothing) {
-      is_heading_for(@motor(ring), was.goal, max(was.ramp.time_left - 1, 0))
-    }
-  }
-
-  // It keeps to its curve too, and so does the hurry to the start of a pull.
+  // Left alone, a move keeps its goal, its time and its curve. So does the hurry to the start of a
+  // pull.
   claim every ring: Ring {
     if ring != :focus
         or old @plan is :nothing
@@ -542,7 +535,7 @@ pub fn Rig.tick(edit self) {
     if (old self).focus_eta() == timing.duration {
       (old self).motor(:focus).gear.position == first.goal and @plan is :nothing
     } else {
-      @plan == old @plan and is_heading_for(@motor(:focus), first.goal, first.ramp.time_left - 1)
+      @plan == old @plan
     }
   }
 
@@ -646,7 +639,6 @@ pub fn Rig.tick(edit self) {
       and (not @has_someone() or @stage.range() != subject)
       and (old self).motor(:focus).state is :calibrated(_, was) {
     is_heading_for(@motor(:focus), was.goal, max(was.ramp.time_left - 1, 0))
-      and @motor(:focus).gear.has_kept_course(was.goal, (old self).motor(:focus).gear)
   }
 
   // While someone is being followed, an actor in view is followed at once if they're no nearer than
