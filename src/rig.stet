@@ -11,9 +11,7 @@ import ./scale { Point, Scale, Target }
 import ./soft_log { SoftLog }
 import ./stage { Stage }
 
-// A ring that follows a slow walk rests between its steps, so it's only called still after this
-// long.
-const settling_ms = 100
+part rig/calibration, rig/moves, rig/pulls, rig/marks
 
 // What the focus motor is to do, beyond finishing its move.
 type Plan =
@@ -196,81 +194,6 @@ pub fn Rig.mount(edit self, mounted: Lens) {
   }
 }
 
-pub fn Rig.calibrate(edit self, ring: Ring) {
-  claim if (old self).motor(ring).is_calibrating() {
-    @motor(ring) == (old self).motor(ring)
-  } else {
-    @motor(ring).state is :finding_low_stop(_)
-  }
-
-  claim @motor(ring).home() == (old self).motor(ring).home() and @changed_only(ring, old self)
-  claim if ring is :focus { @plan is :nothing }
-
-  if ring is :focus { @plan = :nothing }
-  @motors[Int(ring)].calibrate()
-}
-
-// Turns a ring to a position. With no timing, it goes as fast as it can.
-pub fn Rig.move(edit self, ring: Ring, position: Int, timing: Timing?) fails Refusal {
-  claim if fails { identical(self, old self) }
-  claim succeeds
-    == ((old self).is_calibrated(ring)
-      and 0 <= position <= @lens.travel
-      and is_long_enough(timing, @lens, (old self).motor(ring).gear.position, position))
-
-  claim if succeeds { is_setting_out(@motor(ring), position, timing) }
-  claim if succeeds and ring is :focus { @plan is :nothing }
-  claim @changed_only(ring, old self)
-
-  known = @reckoning(ring)
-  if not (0 <= position <= known.travel) { fail :past_stop }
-  check_time(known, known.position, position, timing)
-  if ring is :focus { @plan = :nothing }
-  @motors[Int(ring)].move_to(position, timing?.duration else 0, timing?.curve else :even)
-}
-
-// Pulls focus from wherever it is now.
-pub fn Rig.pull(edit self, to: Target, timing: Timing?) fails Refusal {
-  claim if fails { identical(self, old self) }
-  claim succeeds
-    == ((old self).is_calibrated(:focus)
-      and @scale.locate(to) returns end
-      and is_long_enough(timing, @lens, (old self).motor(:focus).gear.position, end))
-
-  claim if succeeds {
-    @plan is :nothing and is_setting_out(@motor(:focus), @scale.locate(to), timing)
-  }
-
-  claim @changed_only(:focus, old self)
-
-  _ = @reckoning(:focus)  // This is the refusal to give first, since it's why marks are missing.
-  @move(:focus, @scale.locate(to), timing)
-}
-
-// Goes to `from` as fast as it can, and only then starts the timed pull.
-pub fn Rig.pull_between(edit self, from: Target, to: Target, timing: Timing) fails Refusal {
-  claim if fails { identical(self, old self) }
-  claim succeeds
-    == ((old self).is_calibrated(:focus)
-      and @scale.locate(from) returns first
-      and @scale.locate(to) returns last
-      and is_long_enough(timing, @lens, first, last))
-
-  claim if succeeds {
-    is_setting_out(@motor(:focus), @scale.locate(from), none)
-      and @plan == :then_pull(@scale.locate(to), timing)
-  }
-
-  claim @changed_only(:focus, old self)
-
-  known = @reckoning(:focus)
-  start = @scale.locate(from)
-  end = @scale.locate(to)
-  check_time(known, start, end, timing)
-  @move(:focus, start, none)
-  @plan = :then_pull(end, timing)
-}
-
 // Follows the rangefinder until focus gets another order. It starts from where focus is, and not
 // from the next reading, which may be someone who is crossing just now.
 pub fn Rig.follow(edit self, delay: Millis) fails Refusal {
@@ -318,119 +241,6 @@ spec fn Rig.has_actor(self) -> Bool {
     and @subject() == actor
     and @rangefinder.last_seen == actor
     and every passer in @stage.passers { passer.distance >= actor or passer.distance < actor - 10 }
-}
-
-// Focus can count as moving while its motor is still for a moment: between the two legs of a pull,
-// or between the steps that follow a walk.
-pub fn Rig.is_moving(self, ring: Ring) -> Bool {
-  claim if ring is :focus and @is_calibrated(ring) {
-    result == (@focus_eta() > 0 or (@plan is :follow(_) and @settling_left > 0))
-  }
-
-  if @motor(ring).is_moving() { return true }
-  ring is :focus and match @plan {
-    :nothing => false
-    :then_pull(_, timing) => timing.duration > 0
-    :follow(_) => @settling_left > 0
-  }
-}
-
-// How many milliseconds are left of the focus motor's move or pull.
-pub fn Rig.focus_eta(self) -> Int {
-  claim if @destination() is some(end) and result == 0 { @motor(:focus).gear.position == end }
-
-  :calibrated(_, move) = @motor(:focus).state else return 0
-  move.ramp.time_left + if @plan is :then_pull(_, timing) { timing.duration } else { 0 }
-}
-
-// Where focus will come to rest, unless it's following or uncalibrated.
-spec fn Rig.destination(self) -> Steps? {
-  :calibrated(_, move) = @motor(:focus).state else return none
-  match @plan {
-    :nothing => move.goal
-    :then_pull(to, _) => to
-    :follow(_) => none
-  }
-}
-
-spec fn Rig.is_calibrated(self, ring: Ring) -> Bool { @motor(ring).state is :calibrated(_, _) }
-
-// Whether a ring could turn that far in the time, at 10 steps a millisecond and with all the slack.
-// An eased one reaches twice its average speed, and that has to be within the 10 too.
-spec fn is_long_enough(timing: Timing?, lens: Lens, from: Int, to: Int) -> Bool {
-  Timing { duration, curve } = timing else return true
-  way = (to - from).abs()
-  way == 0 or (10 * duration >= way + lens.slack and (curve is :even or 10 * duration >= 2 * way))
-}
-
-// Whether a motor will get to `position` after just that time, or with none, as soon as it can.
-pub spec fn is_heading_for(driven: Motor, position: Int, duration: Millis?) -> Bool {
-  driven.state is :calibrated(_, move)
-    and move.goal == position
-    and move.ramp.time_left == (duration else driven.gear.steps_to(position).ceil_div(10))
-}
-
-// Whether it's also at the very start of its curve, which is even unless the timing says otherwise.
-pub spec fn is_setting_out(driven: Motor, position: Int, timing: Timing?) -> Bool {
-  is_heading_for(driven, position, timing?.duration)
-    and driven.state is :calibrated(_, move)
-    and move.curve == (timing?.curve else :even)
-    and move.length == (position - driven.gear.position).abs()
-    and move.ramp.elapsed() == 0
-}
-
-fn Rig.reckoning(self, ring: Ring) -> Reckoning fails Refusal {
-  @motor(ring).reckoning() else fail :uncalibrated
-}
-
-fn check_time(known: Reckoning, from: Steps, to: Steps, timing: Timing?) fails Refusal {
-  Timing { duration, curve } = timing else return
-  if duration < known.least_time(from, to, curve) { fail :too_fast }
-}
-
-// Names the focus ring's position. With no distance from a tape measure, it reads the barrel.
-pub fn Rig.mark(edit self, name: Str, measured: Distance?) fails Refusal {
-  spec here = Point {
-    position: (old self).motor(:focus).gear.position,
-    distance: measured else (old self).setting().focus,
-  }
-
-  claim succeeds
-    == ((old self).is_calibrated(:focus)
-      and not (old self).is_moving(:focus)
-      and (old @scale).has_room_for(name, here))
-
-  claim if succeeds { @scale.marks.get(name) == here } else { identical(self, old self) }
-  claim @scale.keeps_marks_of(old @scale, name)
-
-  known = @reckoning(:focus)
-  if @is_moving(:focus) { fail :moving }
-  @scale.record(name, Point { position: known.position, distance: measured else @setting().focus })
-}
-
-pub fn Rig.unmark(edit self, name: Str) fails Refusal {
-  claim @scale.keeps_marks_of(old @scale, name)
-
-  @scale.erase(name)
-}
-
-// Where the controller believes that focus is. It has no idea until the motor is calibrated.
-pub fn Rig.estimated_focus(self) -> Distance? {
-  @scale.distance_at((try @motor(:focus).reckoning()).position)
-}
-
-// Whether a ring's motor has nothing left to do, and nothing is about to give it more.
-pub spec fn Rig.is_halted(self, ring: Ring) -> Bool {
-  not @motor(ring).is_moving() and (ring != :focus or @plan is :nothing)
-}
-
-pub fn Rig.stop(edit self) {
-  claim every ring: Ring {
-    @is_halted(ring) and @motor(ring).gear == (old self).motor(ring).gear
-  }
-
-  @plan = :nothing
-  for edit each in @motors { each.stop() }
 }
 
 // Whether nothing has been disturbed, except that emptying the stage leaves nobody to follow.
@@ -494,75 +304,24 @@ spec fn Rig.awaits_a_newcomer(self) -> Bool {
 pub fn Rig.tick(edit self) {
   claim @time == old @time + 1
 
-  // Left alone, a calibration finishes.
-  claim every ring: Ring { @motor(ring).has_searched(10, (old self).motor(ring)) }
+  // Calibration
+  claim calibrations_finish(old self, self)
+  claim calibrations_put_rings_back(old self, self)
 
-  // It then leaves the ring where it found it.
-  claim every ring: Ring {
-    if (old self).motor(ring).is_calibrating() and (ring != :focus or old @plan is :nothing) {
-      @motor(ring).home() == (old self).motor(ring).home()
-    }
-  }
+  // Moves
+  claim moves_keep_to_their_curves(old self, self)
+  claim rings_never_turn_back(old self, self)
 
-  // Left alone, a move keeps its goal, its time and its curve. So does the hurry to the start of a
-  // pull.
-  claim every ring: Ring {
-    if ring != :focus
-        or old @plan is :nothing
-        or (old @plan is :then_pull(_, _) and (old self).motor(ring).is_moving()) {
-      @motor(ring).has_followed_curve((old self).motor(ring))
-    }
-  }
+  // Pulls
+  claim no_plan_begins_by_itself(old self, self)
+  claim pulls_count_down(old self, self)
+  claim second_leg_starts_on_time(old self, self)
+  claim second_leg_has_its_curve(old self, self)
+  claim pulls_never_arrive_early(old self, self)
 
-  // Whatever its curve, no ring turns back from where it's being sent, or goes past it.
-  claim every ring: Ring {
-    if (old self).is_calibrated(ring) {
-      @motor(ring).state is :calibrated(_, move)
-        and @motor(ring).gear.has_kept_course(move.goal, (old self).motor(ring).gear)
-    }
-  }
-
-  claim if old @plan is :nothing { @plan is :nothing }
-
-  // So does a pull of two legs, and no millisecond is lost or gained between them.
-  claim if (old self).destination() is some(end) {
-    @destination() == end and @focus_eta() == max((old self).focus_eta() - 1, 0)
-  }
-
-  // The second leg starts with the ring at the end of the first, and with all of its set time left.
-  claim if old @plan is :then_pull(_, timing)
-      and (old self).motor(:focus).state is :calibrated(_, first) {
-    if (old self).focus_eta() == timing.duration {
-      (old self).motor(:focus).gear.position == first.goal and @plan is :nothing
-    } else {
-      @plan == old @plan
-    }
-  }
-
-  // That leg has the curve that was asked for, over all of its way and its time.
-  claim if old @plan is :then_pull(to, timing) and @plan is :nothing {
-    @motor(:focus).state is :calibrated(_, leg)
-      and leg.curve == timing.curve
-      and leg.length == (to - (old self).motor(:focus).gear.position).abs()
-      and leg.ramp.duration == timing.duration
-  }
-
-  // On the last leg, the ring doesn't arrive early.
-  claim if (old self).destination() is some(end) and @plan is :nothing and @focus_eta() > 0 {
-    @motor(:focus).gear.position != end or (old self).motor(:focus).gear.position == end
-  }
-
-  // Whatever is turning the ring, focus isn't called still unless that turn was its last.
-  claim if @motor(:focus).gear.position != (old self).motor(:focus).gear.position {
-    @is_moving(:focus) or @destination() == @motor(:focus).gear.position
-  }
-
-  // The ring has settled once it has rested for 100 ms.
-  claim if @motor(:focus).gear.position == (old self).motor(:focus).gear.position {
-    @settling_left == max(old @settling_left - 1, 0)
-  } else {
-    @settling_left == 100
-  }
+  // Marks
+  claim turning_focus_is_not_still(old self, self)
+  claim focus_settles_in_100_ms(old self, self)
 
   // However the actor moves, a brief obstruction never draws focus away from them. The subject
   // stays put, or moves back toward the actor, or goes to where the actor was last seen.
