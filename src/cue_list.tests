@@ -1,6 +1,6 @@
 // Compares a shoot with a slow model: a crew member who keeps the list on paper, and sends each cue
 // to a rig that has none, at its moment.
-import ./helpers { ask, outcome, pass, set_marks, tell }
+import ./helpers { ask, calibrated_rig, outcome, set_marks }
 import ./shoot { Shoot }
 
 // `rings` is the rings that the line orders or stops.
@@ -136,9 +136,7 @@ test "a shoot does just what a crew would that sent every cue on time" (
   scene: List<(Few, Few, Line)>,
   later: List<(Step, Pause)>,
 ) {
-  var rig = Rig()
-  tell(edit rig, ["mount travel=100 slack=5", "calibrate"])
-  pass(edit rig, 50)
+  var rig = calibrated_rig("travel=100 slack=5", wait: 50)
   set_marks(edit rig, [("cup", 20)])
   var shoot = Shoot(rig), crew = Crew { rig }
   var steps = List<(Step, Pause)>()

@@ -40,11 +40,13 @@ pub fn outcome(edit rig: any Driven, line: Str) -> Text {
   if reply.starts_with("ok ") { "ok" } else { reply.words().get(1) else "" }
 }
 
-// Returns the values of these fields of the status, with spaces between them.
-pub fn status(edit rig: any Driven, names: Str) -> Text {
-  reply = ask(edit rig, "status")
+// Sends a line, and returns the values of these fields of its reply, with spaces between them.
+pub fn fields(edit rig: any Driven, line: Str, names: Str) -> Text {
+  reply = ask(edit rig, line)
   names.words().map(name => field(reply, name)).join(" ")
 }
+
+pub fn status(edit rig: any Driven, names: Str) -> Text { fields(edit rig, "status", names) }
 
 pub fn field(reply: Str, name: Str) -> Text {
   for word in reply.words() {
@@ -67,18 +69,25 @@ pub fn set_marks(edit rig: Rig, marks: [(Str, Int)]) {
   }
 }
 
-pub fn calibrated_rig() -> Rig {
+// Mounts a lens with these settings, and gives it `wait` milliseconds to be calibrated.
+pub fn calibrated_rig(settings: Str = "", wait: Int = 2000) -> Rig {
   var rig = Rig()
-  tell(edit rig, ["calibrate"])
-  pass(edit rig, 2000)
+  tell(edit rig, ["mount {settings}", "calibrate"])
+  pass(edit rig, wait)
   rig
 }
 
-// Returns a rig with a long lens, whose focus is waiting on `door` at 2,457 mm. `cup` is at 711 mm.
+// Returns README.md's rig: the default zoom, with `cup`, `door` and `gate`, where focus is.
+pub fn marked_rig() -> Rig {
+  var rig = calibrated_rig()
+  set_marks(edit rig, [("cup", 1500), ("door", 3000), ("gate", 4500)])
+  rig
+}
+
+// Returns a rig with a 100 mm prime, whose focus is preset on `door` at 2,457 mm. `cup` is at
+// 711 mm.
 pub fn preset_rig() -> Rig {
-  var rig = Rig()
-  tell(edit rig, ["mount focal=100", "calibrate"])
-  pass(edit rig, 2000)
+  var rig = calibrated_rig("focal=100")
   set_marks(edit rig, [("cup", 1500), ("door", 4500)])
   rig
 }

@@ -45,9 +45,7 @@ fn optional(value: Int?) -> Text { value.map(n => "{n}") else "" }
 test "in any session, a refusal changes nothing and a calibrated motor never stalls" (
   orders: List<(Order, Short)>,
 ) {
-  var rig = Rig()
-  tell(edit rig, ["mount travel=150 slack=25", "calibrate"])
-  pass(edit rig, 100)
+  var rig = calibrated_rig("travel=150 slack=25", wait: 100)
   for (order, pause) in orders {
     before = copy rig
     if outcome(edit rig, order.line()) != "ok" { expect rig == before }
@@ -62,9 +60,7 @@ test "in any session, a refusal changes nothing and a calibrated motor never sta
 }
 
 test "whatever a session has set going, no ring turns after stop" (orders: List<(Order, Few)>) {
-  var rig = Rig()
-  tell(edit rig, ["mount travel=150 slack=25", "calibrate"])
-  pass(edit rig, 100)
+  var rig = calibrated_rig("travel=150 slack=25", wait: 100)
   for (order, pause) in orders {
     _ = outcome(edit rig, order.line())
     pass(edit rig, pause)
@@ -91,12 +87,22 @@ test "any lens that can be mounted has a setting all along its travel" (lens: Le
   expect low.focus <= lens.setting(position, position, position).focus
 }
 
+// A server with no socket, whose controllers are known by number.
+type Link { shoot: Shoot = Shoot(preset_rig()), history: Senders<Int> = Senders() }
+
+fn Link.deliver(edit self, datagram: [u8], sender: Int = 0) -> Text? {
+  answer(edit @shoot, edit @history, sender, datagram)
+}
+
+// Sends a line that has to get a reply.
+fn Link.send(edit self, line: Str, sender: Int = 0) -> Text {
+  @deliver(line, sender) else panic("it's a command")
+}
+
 test "any datagram gets one line or nothing" (start: Few, rest: List<u8>) {
-  var shoot = Shoot(Rig()), history = Senders<Int>()
+  var link = Link { shoot: Shoot(Rig()) }
   datagram = concat([["", "1 ", "mount focal=", "pull "][start], rest])
-  if answer(edit shoot, edit history, 1, datagram) is some(text) {
-    expect text.ends_with("\n") and text.count("\n") == 1
-  }
+  if link.deliver(datagram) is some(text) { expect text.ends_with("\n") and text.count("\n") == 1 }
 }
 
 // Sums of these fall on both sides of the ten seconds for which a sender is remembered.
@@ -107,36 +113,38 @@ table Pause | ms: Int {
   longer    | 5000
 }
 
+type Sender = Int where 0 <= it <= 1
 type Question = status | marks | moments | cues
 
 // The sender may poll before the pause that comes before its command.
-data Delivery { pause: Pause, sender: Bool, poll: (Few, Question)?, number: Few, text: Bool }
+data Delivery { pause: Pause, sender: Sender, poll: (Few, Question)?, number: Few, text: Bool }
 type Deliveries = List<Delivery> where it.size <= 16
 
 // A command that got an ok, and when its ten seconds began.
-data Accepted { sender: Bool, number: Few, line: Text, reply: Text, time: Int }
+data Accepted { sender: Sender, number: Few, line: Text, reply: Text, time: Int }
 
 test "repeated and reordered datagrams get the answers that README.md gives" (all: Deliveries) {
-  var shoot = Shoot(Rig()), history = Senders<Bool>(), accepted = List<Accepted>()
+  var link = Link { shoot: Shoot(Rig()) }, accepted = List<Accepted>()
   for Delivery { pause, sender, poll, number, text } in all {
-    tell(edit shoot, ["actor none"])  // So there's an actor only if this datagram is carried out.
+    tell(edit link.shoot, ["actor none"])  // So only this datagram can place an actor.
     if poll is some((n, question)) {
-      fresh = ask(edit shoot, question.name)
-      expect answer(edit shoot, edit history, sender, "{n} {question.name}") == "{n} {fresh}\n"
+      fresh = ask(edit link.shoot, question.name)
+      expect link.send("{n} {question.name}", sender) == "{n} {fresh}\n"
       if accepted.last_where(each => each.sender == sender) is some(latest) and n > latest.number {
-        accepted.push(Accepted { ..latest, time: shoot.rig.time })
+        accepted.push(Accepted { ..latest, time: link.shoot.rig.time })
       }
     }
 
-    pass(edit shoot, pause.ms)
+    pass(edit link.shoot, pause.ms)
     line = "{number} actor {if text { 1000 } else { 2000 }}"
-    got = answer(edit shoot, edit history, sender, line) else panic("it's a command")
+    got = link.send(line, sender)
 
-    recent = accepted.filter(each => each.sender == sender and shoot.rig.time - each.time < 10_000)
+    recent =
+      accepted.filter(each => each.sender == sender and link.shoot.rig.time - each.time < 10_000)
     is_new = recent.all(each => each.number < number)
-    expect (shoot.rig.stage.actor() is not none) == is_new
+    expect (link.shoot.rig.stage.actor() is not none) == is_new
     if is_new {
-      expect got.starts_with("{number} ok time={shoot.rig.time} ")
+      expect got.starts_with("{number} ok time={link.shoot.rig.time} ")
     } else if recent.last() is some(latest) and latest.line == line {
       expect got == latest.reply
     } else {
@@ -144,33 +152,26 @@ test "repeated and reordered datagrams get the answers that README.md gives" (al
       continue
     }
 
-    accepted.push(Accepted { sender, number, line, reply: got, time: shoot.rig.time })
+    accepted.push(Accepted { sender, number, line, reply: got, time: link.shoot.rig.time })
   }
 }
 
 test "a numbered command that was refused isn't carried out by a late copy" {
-  var shoot = Shoot(Rig()), history = Senders<Int>()
-  first = answer(edit shoot, edit history, 1, "1 move focus 5")
-  tell(edit shoot, ["calibrate"])
-  pass(edit shoot, 2000)
-  expect first is some(text) and text.starts_with("1 error uncalibrated ")
-  expect answer(edit shoot, edit history, 1, "1 move focus 5") == first
-  expect shoot.rig.focus_eta() == 0
+  var link = Link { shoot: Shoot(Rig()) }
+  first = link.send("1 move focus 5")
+  tell(edit link.shoot, ["calibrate"])
+  pass(edit link.shoot, 2000)
+  expect first.starts_with("1 error uncalibrated ")
+  expect link.send("1 move focus 5") == first
+  expect link.shoot.rig.focus_eta() == 0
 }
 
 test "a repeat of an order from before the run skips no cue" {
-  var shoot = Shoot(calibrated_rig()), history = Senders<Int>()
-  first = answer(edit shoot, edit history, 1, "1 stop")
-  tell(edit shoot, ["cue dim 5 move iris 100", "action"])
-  expect answer(edit shoot, edit history, 1, "1 stop") == first
-  expect shoot.cue_list.is_running()
-}
-
-// A server that has one controller.
-type Link { shoot: Shoot = Shoot(preset_rig()), history: Senders<Int> = Senders() }
-
-fn Link.send(edit self, line: Str) -> Text {
-  answer(edit @shoot, edit @history, 1, line) else panic("it's a command")
+  var link = Link { shoot: Shoot(calibrated_rig()) }
+  first = link.send("1 stop")
+  tell(edit link.shoot, ["cue dim 5 move iris 100", "action"])
+  expect link.send("1 stop") == first
+  expect link.shoot.cue_list.is_running()
 }
 
 test "a stop that's sent again after a poll still stops the ring" {

@@ -1,4 +1,7 @@
-import ./helpers { ask, calibrated_rig, field, outcome, pass, preset_rig, set_marks, status, tell }
+import ./helpers {
+  ask, calibrated_rig, field, fields, marked_rig, outcome, pass, preset_rig, set_marks, status,
+  tell,
+}
 
 test "each motor is calibrated by itself, and it takes time" {
   var rig = Rig()
@@ -28,9 +31,7 @@ test "however often and whenever a ring is calibrated, it ends up where it was" 
   slack: Small,
   pauses: List<Pause>,
 ) {
-  var rig = Rig()
-  tell(edit rig, ["mount travel=200 slack={slack}", "calibrate"])
-  pass(edit rig, 130)
+  var rig = calibrated_rig("travel=200 slack={slack}", wait: 130)
   tell(edit rig, ["move {ring.name} {position}"])
   pass(edit rig, 40)
   for pause in pauses {
@@ -105,7 +106,7 @@ test "a move needs a motor, a whole position and a time of up to a day" {
   expect outcome(edit rig, "move focus {each("1.5", "far", "99999999999999999999")}")
     == "bad_position"
   expect outcome(edit rig, "move focus 100 {each("-1", "86400001")}") == "bad_time"
-  expect field(ask(edit rig, "move focus 100 86400000"), "eta") == "86400000"
+  expect fields(edit rig, "move focus 100 86400000", "eta") == "86400000"
 }
 
 test "closing the iris deepens the focus, and zooming in makes it shallower" {
@@ -135,17 +136,15 @@ test "stop halts a move, and abandons a calibration" {
   expect status(edit rig, "focus.position focus.state zoom.state") == "3500 ready uncalibrated"
 }
 
-fn listed_marks(edit rig: Rig) -> Text { field(ask(edit rig, "marks"), "marks") }
-
 test "a mark takes its distance from the tape or the barrel, and corrects the estimate" {
   var rig = calibrated_rig()
   expect status(edit rig, "focus estimate") == "1142 1000"
   tell(edit rig, ["mark door 1150"])
   expect status(edit rig, "focus estimate") == "1142 1150"
   set_marks(edit rig, [("hills", 6000), ("cup", 1500)])
-  expect listed_marks(edit rig) == "cup:1500:711,door:3000:1150,hills:6000:inf"
+  expect fields(edit rig, "marks", "marks") == "cup:1500:711,door:3000:1150,hills:6000:inf"
   tell(edit rig, ["unmark door"])
-  expect listed_marks(edit rig) == "cup:1500:711,hills:6000:inf"
+  expect fields(edit rig, "marks", "marks") == "cup:1500:711,hills:6000:inf"
   expect outcome(edit rig, "unmark door") == "no_such_mark"
 }
 
@@ -164,15 +163,9 @@ test "marks outlast a calibration, but not a lens change" {
   var rig = calibrated_rig()
   tell(edit rig, ["mark a", "calibrate"])
   pass(edit rig, 2000)
-  expect listed_marks(edit rig) == "a:3000:1142"
+  expect fields(edit rig, "marks", "marks") == "a:3000:1142"
   tell(edit rig, ["mount"])
-  expect listed_marks(edit rig) == "none"
-}
-
-fn marked_rig() -> Rig {
-  var rig = calibrated_rig()
-  set_marks(edit rig, [("cup", 1500), ("door", 3000), ("gate", 4500)])
-  rig
+  expect fields(edit rig, "marks", "marks") == "none"
 }
 
 test "a mark lands on the same lens position from either direction" {
@@ -186,7 +179,7 @@ test "a mark lands on the same lens position from either direction" {
 
 test "a pull between marks hurries to the first, and takes the set time to the second" {
   var rig = marked_rig()
-  expect field(ask(edit rig, "pull cup gate 2000"), "eta") == "2304"
+  expect fields(edit rig, "pull cup gate 2000", "eta") == "2304"
   pass(edit rig, 304)
   expect status(edit rig, "focus.position eta") == "1500 2000"
   pass(edit rig, 1000)
@@ -393,9 +386,7 @@ test "starting to follow halts a pull, and the ring waits there for someone to f
 }
 
 test "a sharp actor stays sharp if following starts while they're hidden" {
-  var rig = Rig()
-  tell(edit rig, ["mount focal=100 close=300", "calibrate"])
-  pass(edit rig, 2000)
+  var rig = calibrated_rig("focal=100 close=300")
   tell(edit rig, ["move focus 105"])
   pass(edit rig, 700)
   tell(edit rig, ["actor 307", "cross 200 400", "follow 500"])
@@ -779,9 +770,7 @@ test "while a followed actor stands still, brief passers-by don't turn the ring,
 }
 
 test "cross none takes every passer-by off, and focus goes back to the actor" {
-  var rig = preset_rig()
-  tell(edit rig, ["actor 2450", "follow 500"])
-  pass(edit rig, 1000)
+  var rig = following_at_door()
   tell(edit rig, ["cross 800 400000", "cross 5000 400000"])
   pass(edit rig, 1000)
   expect status(edit rig, "subject") == "800"
@@ -796,9 +785,7 @@ test "cross none takes every passer-by off, and focus goes back to the actor" {
 }
 
 test "whoever crosses just after cross none is new, and an emptied stage has nobody to follow" {
-  var rig = preset_rig()
-  tell(edit rig, ["actor 2450", "follow 500"])
-  pass(edit rig, 1000)
+  var rig = following_at_door()
   tell(edit rig, ["cross 800 400"])
   pass(edit rig, 300)
   tell(edit rig, ["cross none", "cross 800 400"])
@@ -881,9 +868,7 @@ test "with too few marks, follow turns focus off a sharp actor, and a mark there
 }
 
 test "with a lot of slack, a pull waits for it and then hurries back to its schedule" {
-  var rig = Rig()
-  tell(edit rig, ["mount slack=1000", "calibrate"])
-  pass(edit rig, 3000)
+  var rig = calibrated_rig("slack=1000", wait: 3000)
   tell(edit rig, ["move focus 4000 1000"])
   pass(edit rig, 100)
   expect status(edit rig, "focus.position") == "3000"
@@ -902,7 +887,7 @@ fn expect_path(edit rig: Rig, path: [(Int, Int)]) {
 
 test "an eased pull gathers speed for half of its time, and then loses it" {
   var rig = preset_rig()
-  expect field(ask(edit rig, "pull {each("cup", "711")} 2000 ease"), "eta") == "2000"
+  expect fields(edit rig, "pull {each("cup", "711")} 2000 ease", "eta") == "2000"
   expect_path(edit rig, [
     (10, 4500),
     (200, 4440),
@@ -916,7 +901,7 @@ test "an eased pull gathers speed for half of its time, and then loses it" {
 
 test "a pull between marks hurries to the first as ever, and only its timed part is eased" {
   var rig = preset_rig()
-  expect field(ask(edit rig, "pull cup door 2000 ease"), "eta") == "2304"
+  expect fields(edit rig, "pull cup door 2000 ease", "eta") == "2304"
   expect_path(edit rig, [
     (100, 3540),
     (304, 1500),
@@ -952,7 +937,7 @@ test "a mark may be called ease" {
   expect_path(edit rig, [(500, 4125), (2000, 1500)])
   tell(edit rig, ["pull ease 1000"])
   expect_path(edit rig, [(250, 2250), (1000, 4500)])
-  expect field(ask(edit rig, "pull ease"), "eta") == "0"
+  expect fields(edit rig, "pull ease", "eta") == "0"
 }
 
 test "an order that interrupts an eased pull isn't eased" {

@@ -1,16 +1,7 @@
-import ./helpers { ask, calibrated_rig, field, outcome, pass, set_marks, status, tell }
-
-// A prime lens with cup at 711 mm and door at 2,457 mm, where focus is.
-fn marked_shoot() -> Shoot {
-  var rig = Rig()
-  tell(edit rig, ["mount focal=100", "calibrate"])
-  pass(edit rig, 2000)
-  set_marks(edit rig, [("cup", 1500), ("door", 4500)])
-  Shoot(rig)
-}
+import ./helpers { ask, field, fields, marked_rig, outcome, pass, preset_rig, status, tell }
 
 fn shoot_with_rack() -> Shoot {
-  var shoot = marked_shoot()
+  var shoot = Shoot(preset_rig())
   tell(edit shoot, [
     "cue rack 1000 pull door 2000",
     "cue one 0 pull cup",
@@ -25,14 +16,8 @@ fn run_to(edit shoot: Shoot, ms: Int) {
   pass(edit shoot, started + ms - shoot.rig.time)
 }
 
-// Returns the values of these fields of the reply to `cues`, with spaces between them.
-fn report(edit shoot: Shoot, names: Str) -> Text {
-  reply = ask(edit shoot, "cues")
-  names.words().map(name => field(reply, name)).join(" ")
-}
-
 test "cues are listed in playing order, after the usual reply, and storing them moves nothing" {
-  var shoot = marked_shoot()
+  var shoot = Shoot(preset_rig())
   usual = ask(edit shoot, "take")
   expect ask(edit shoot, "cues") == "{usual} running=no started=none cues=none"
   expect ask(edit shoot, "cue cup 5 actor 900") == usual
@@ -41,23 +26,23 @@ test "cues are listed in playing order, after the usual reply, and storing them 
   shoot = shoot_with_rack()
   expect ask(edit shoot, "cues")
     == "{usual} running=no started=none cues=one:0:unplayed,rack:1000:unplayed,dim:1000:unplayed"
-  expect shoot.rig == marked_shoot().rig
+  expect shoot.rig == preset_rig()
 }
 
 test "a replaced cue keeps its turn, even at another time, and an erased one loses it" {
   var shoot = Shoot(Rig())
   tell(edit shoot, ["cue a 9 take", "cue b 5 take", "cue c 5 take", "cue d 5 take", "cue a 5 take"])
-  expect report(edit shoot, "cues") == "a:5:unplayed,b:5:unplayed,c:5:unplayed,d:5:unplayed"
+  expect fields(edit shoot, "cues", "cues") == "a:5:unplayed,b:5:unplayed,c:5:unplayed,d:5:unplayed"
   tell(edit shoot, ["uncue a", "cue a 5 take"])
-  expect report(edit shoot, "cues") == "b:5:unplayed,c:5:unplayed,d:5:unplayed,a:5:unplayed"
+  expect fields(edit shoot, "cues", "cues") == "b:5:unplayed,c:5:unplayed,d:5:unplayed,a:5:unplayed"
 }
 
 test "changing the lens keeps the list, and uncue * erases it, even if it's empty" {
   var shoot = shoot_with_rack()
   tell(edit shoot, ["mount"])
-  expect report(edit shoot, "cues") == "one:0:unplayed,rack:1000:unplayed,dim:1000:unplayed"
+  expect fields(edit shoot, "cues", "cues") == "one:0:unplayed,rack:1000:unplayed,dim:1000:unplayed"
   tell(edit shoot, ["uncue *", "uncue *"])
-  expect report(edit shoot, "cues") == "none"
+  expect fields(edit shoot, "cues", "cues") == "none"
 }
 
 // What a new server, which has no calibration, marks or actor, says to a line.
@@ -98,23 +83,26 @@ test first_outcome {
 }
 
 test "there's room for 32 cues, and one can still be replaced then" {
-  var shoot = marked_shoot()
+  var shoot = Shoot(preset_rig())
   for i in 1..=32 { tell(edit shoot, ["cue c{i} 1000 take"]) }
   expect outcome(edit shoot, "cue c33 1000 take") == "too_many_cues"
   tell(edit shoot, ["cue c1 500 take", "uncue c2", "cue c33 1000 take"])
-  expect report(edit shoot, "cues").starts_with("c1:500:unplayed,c3:1000:unplayed,")
+  expect fields(edit shoot, "cues", "cues").starts_with("c1:500:unplayed,c3:1000:unplayed,")
 }
 
 test "each cue is played at its millisecond, and those at 0 before the reply to action" {
   var shoot = shoot_with_rack()
   reply = ask(edit shoot, "action")
-  expect field(reply, "eta") == "304" and report(edit shoot, "started") == field(reply, "time")
+  expect field(reply, "eta") == "304"
+    and fields(edit shoot, "cues", "started") == field(reply, "time")
 
   run_to(edit shoot, 999)
   expect status(edit shoot, "focus.position") == "1500"
-  expect report(edit shoot, "running cues") == "yes one:0:done,rack:1000:waiting,dim:1000:waiting"
+  expect fields(edit shoot, "cues", "running cues")
+    == "yes one:0:done,rack:1000:waiting,dim:1000:waiting"
   run_to(edit shoot, 1000)
-  expect report(edit shoot, "eta running cues") == "2000 no one:0:done,rack:1000:done,dim:1000:done"
+  expect fields(edit shoot, "cues", "eta running cues")
+    == "2000 no one:0:done,rack:1000:done,dim:1000:done"
   run_to(edit shoot, 1500)
   expect status(edit shoot, "focus.position iris.position") == "2250 3000"
   run_to(edit shoot, 3000)
@@ -122,7 +110,7 @@ test "each cue is played at its millisecond, and those at 0 before the reply to 
 }
 
 test "a scene that's played again has the same soft moment" {
-  var shoot = marked_shoot()
+  var shoot = Shoot(preset_rig())
   tell(edit shoot, [
     "cue place 0 actor 2450",
     "cue preset 0 pull door",
@@ -134,16 +122,16 @@ test "a scene that's played again has the same soft moment" {
   ])
   for pause in [0, each(0, 1, 777)] {
     pass(edit shoot, pause)
-    started = field(ask(edit shoot, "action"), "time").to_int() else panic("it's a time")
+    started = fields(edit shoot, "action", "time").to_int() else panic("it's a time")
     run_to(edit shoot, 5000)
     expect status(edit shoot, "focus.position soft_moments soft_ms") == "4444 1 171"
-    expect field(ask(edit shoot, "moments"), "moments") == "{started + 2540}-{started + 2710}"
-    expect report(edit shoot, "started") == "{started}"
+    expect fields(edit shoot, "moments", "moments") == "{started + 2540}-{started + 2710}"
+    expect fields(edit shoot, "cues", "started") == "{started}"
   }
 }
 
 test "ties are played in the order that they were added" {
-  var shoot = marked_shoot()
+  var shoot = Shoot(preset_rig())
   tell(edit shoot, [
     "cue place 0 actor 3000",
     "cue walk 0 actor 1000 1000",
@@ -151,15 +139,15 @@ test "ties are played in the order that they were added" {
     "action",
   ])
   run_to(edit shoot, 500)
-  expect report(edit shoot, "actor cues") == "1500 place:0:done,walk:0:done"
+  expect fields(edit shoot, "cues", "actor cues") == "1500 place:0:done,walk:0:done"
 
   tell(edit shoot, ["uncue place", "cue place 0 actor 2000", "actor none", "action"])
   run_to(edit shoot, 500)
-  expect report(edit shoot, "actor cues") == "2000 walk:0:no_actor,place:0:done"
+  expect fields(edit shoot, "cues", "actor cues") == "2000 walk:0:no_actor,place:0:done"
 }
 
 test "a cue that's refused gives its code, and the run goes on" {
-  var shoot = marked_shoot()
+  var shoot = Shoot(preset_rig())
   tell(edit shoot, [
     "cue snap 100 pull cup 303",
     "cue walk 200 actor 1000 500",
@@ -168,25 +156,25 @@ test "a cue that's refused gives its code, and the run goes on" {
   ])
   run_to(edit shoot, 1300)
   expect status(edit shoot, "focus.position") == "1500"
-  expect report(edit shoot, "cues") == "snap:100:too_fast,walk:200:no_actor,rack:300:done"
+  expect fields(edit shoot, "cues", "cues") == "snap:100:too_fast,walk:200:no_actor,rack:300:done"
 }
 
 test "marks are looked up when the cue is played" {
-  var shoot = marked_shoot()
+  var shoot = Shoot(preset_rig())
   tell(edit shoot, ["cue a 500 pull cup", "cue b 900 pull door", "move focus 3000", "action"])
   run_to(edit shoot, 400)
   tell(edit shoot, ["unmark cup", "mark door"])
   run_to(edit shoot, 2000)
-  expect report(edit shoot, "cues") == "a:500:no_such_mark,b:900:done"
+  expect fields(edit shoot, "cues", "cues") == "a:500:no_such_mark,b:900:done"
   expect status(edit shoot, "focus.position") == "3000"
 }
 
 test "action itself moves nothing and clears no soft moments" {
-  var shoot = marked_shoot()
+  var shoot = Shoot(preset_rig())
   tell(edit shoot, ["actor 900", "cue roll 1 take"])
   pass(edit shoot, 50)
   before = shoot.rig
-  expect field(ask(edit shoot, "action"), "soft_ms") == "50" and shoot.rig == before
+  expect fields(edit shoot, "action", "soft_ms") == "50" and shoot.rig == before
 }
 
 test "during a run, a well-worded cue, uncue or action is refused as running" {
@@ -212,16 +200,16 @@ test "outcomes and the start stay until the next action that's accepted" {
   tell(edit shoot, ["cue a 0 take", "cue b 0 actor 900 5", "cue c 0 take", "cue d 9 take"])
   tell(edit shoot, ["action", "cut", "cue c 0 take", "cue e 1 take", "cut", "mount"])
   pass(edit shoot, 20)
-  expect report(edit shoot, "running started cues")
+  expect fields(edit shoot, "cues", "running started cues")
     == "no 7 a:0:done,b:0:no_actor,c:0:unplayed,e:1:unplayed,d:9:skipped"
 
   tell(edit shoot, ["uncue *"])
   expect outcome(edit shoot, "action") == "no_cues"
-  expect report(edit shoot, "running started cues") == "no 7 none"
+  expect fields(edit shoot, "cues", "running started cues") == "no 7 none"
 }
 
 test "cut leaves whatever is following, walking or crossing to carry on" {
-  var shoot = marked_shoot()
+  var shoot = Shoot(preset_rig())
   tell(edit shoot, [
     "cue place 0 actor 2450",
     "cue track 0 follow 500",
@@ -239,7 +227,7 @@ test "cut leaves whatever is following, walking or crossing to carry on" {
 }
 
 test "a passer-by's place is still occupied in their last millisecond" {
-  var shoot = marked_shoot()
+  var shoot = Shoot(preset_rig())
   tell(edit shoot, [
     "cue a 0 cross 800 400",
     "cue b 400 cross 800 400",
@@ -247,18 +235,18 @@ test "a passer-by's place is still occupied in their last millisecond" {
     "action",
   ])
   run_to(edit shoot, 401)
-  expect report(edit shoot, "cues") == "a:0:done,b:400:occupied,c:401:done"
+  expect fields(edit shoot, "cues", "cues") == "a:0:done,b:400:occupied,c:401:done"
 }
 
 test "a cued cross none makes way for a quick retake's passer-by" {
-  var shoot = marked_shoot()
+  var shoot = Shoot(preset_rig())
   tell(edit shoot, ["cue clear 0 cross none", "cue x 1200 cross 800 3000", "action"])
   run_to(edit shoot, 1500)
   tell(edit shoot, ["cut", "action"])
   expect status(edit shoot, "range") == "none"
   run_to(edit shoot, 1201)
   expect status(edit shoot, "range") == "800"
-  expect report(edit shoot, "cues") == "clear:0:done,x:1200:done"
+  expect fields(edit shoot, "cues", "cues") == "clear:0:done,x:1200:done"
 }
 
 test "action is refused for a cue that needs a calibration or a mark, and says which" {
@@ -269,7 +257,7 @@ test "action is refused for a cue that needs a calibration or a mark, and says w
   tell(edit shoot, ["calibrate"])
   pass(edit shoot, 2000)
   expect ask(edit shoot, "action") == "error no_such_mark one: this lens has no mark with that name"
-  expect report(edit shoot, "running started cues")
+  expect fields(edit shoot, "cues", "running started cues")
     == "no none one:0:unplayed,rack:1000:unplayed,dim:1000:unplayed"
 
   tell(edit shoot, ["uncue *"])
@@ -287,11 +275,11 @@ test "action is refused for a cue that needs a calibration or a mark, and says w
   }
 
   tell(edit shoot, ["cue z 0 pull 500 inf 604"])
-  expect field(ask(edit shoot, "action"), "eta") == "904"
+  expect fields(edit shoot, "action", "eta") == "904"
 }
 
 test "the first such cue in playing order gives the code, and nothing is played" {
-  var shoot = marked_shoot()
+  var shoot = Shoot(preset_rig())
   tell(edit shoot, [
     "cue late 900 pull nowhere",
     "cue near 500 pull 499",
@@ -313,11 +301,11 @@ test "action asks only for the motors that the cues need" {
     "cue z 5 {each("follow 9", "move zoom 1")}",
   ])
   expect ask(edit shoot, "action").starts_with("error uncalibrated z: ")
-  expect report(edit shoot, "cues") == "dim:0:done,z:5:unplayed"
+  expect fields(edit shoot, "cues", "cues") == "dim:0:done,z:5:unplayed"
 }
 
 test "other refusals wait for the cue's moment, by when they may have gone" {
-  var shoot = marked_shoot()
+  var shoot = Shoot(preset_rig())
   tell(edit shoot, [
     "actor 900",
     "cue away 0 actor 3000",
@@ -329,7 +317,7 @@ test "other refusals wait for the cue's moment, by when they may have gone" {
     "action",
   ])
   run_to(edit shoot, 400)
-  expect report(edit shoot, "cues")
+  expect fields(edit shoot, "cues", "cues")
     == "away:0:done,one:0:done,extra:1:done,crowd:2:occupied,nudge:400:done,snap:400:too_fast"
 }
 
@@ -338,11 +326,11 @@ test "an order that's accepted skips the waiting cues for its ring, and a refuse
   tell(edit shoot, ["cue enter 1500 actor 2450", "action"])
   run_to(edit shoot, 500)
   expect outcome(edit shoot, "pull nowhere") == "no_such_mark"
-  expect report(edit shoot, "cues")
+  expect fields(edit shoot, "cues", "cues")
     == "one:0:done,rack:1000:waiting,dim:1000:waiting,enter:1500:waiting"
 
   tell(edit shoot, ["move focus 2000 1000"])
-  expect report(edit shoot, "cues")
+  expect fields(edit shoot, "cues", "cues")
     == "one:0:done,rack:1000:skipped,dim:1000:waiting,enter:1500:waiting"
   run_to(edit shoot, 3500)
   expect status(edit shoot, "focus.position iris.position actor") == "2000 3000 2450"
@@ -353,7 +341,7 @@ test "stop skips the cues for the rings but not the scene, and cut skips the res
   tell(edit shoot, ["cue enter 1500 actor 2450", "action"])
   run_to(edit shoot, 100)
   tell(edit shoot, ["stop"])
-  expect report(edit shoot, "running cues")
+  expect fields(edit shoot, "cues", "running cues")
     == "yes one:0:done,rack:1000:skipped,dim:1000:skipped,enter:1500:waiting"
   run_to(edit shoot, 3100)
   expect status(edit shoot, "focus.position iris.position actor") == "3540 0 2450"
@@ -361,7 +349,7 @@ test "stop skips the cues for the rings but not the scene, and cut skips the res
   tell(edit shoot, ["actor none", "action"])
   run_to(edit shoot, 1200)
   tell(edit shoot, ["cut"])
-  expect report(edit shoot, "running cues")
+  expect fields(edit shoot, "cues", "running cues")
     == "no one:0:done,rack:1000:done,dim:1000:done,enter:1500:skipped"
   run_to(edit shoot, 3000)
   expect status(edit shoot, "focus.position iris.position actor") == "4500 3000 none"
@@ -369,7 +357,7 @@ test "stop skips the cues for the rings but not the scene, and cut skips the res
 
 // Sends a line while a cue of every kind is waiting, and names those that it skips.
 fn skipped_by(line: Str) -> Text {
-  var shoot = marked_shoot()
+  var shoot = Shoot(preset_rig())
   tell(edit shoot, [
     "actor 2000",
     "cue move 9 move focus 100",
@@ -416,17 +404,17 @@ test skipped_by {
 }
 
 test "a cue comes before an order in its own millisecond, and a run ends with its last skip" {
-  var shoot = marked_shoot()
+  var shoot = Shoot(preset_rig())
   tell(edit shoot, ["cue a 5 move iris 100", "cue b 6 move iris 200", "action"])
   run_to(edit shoot, 5)
   tell(edit shoot, ["move iris 300"])
-  expect report(edit shoot, "running cues") == "no a:5:done,b:6:skipped"
+  expect fields(edit shoot, "cues", "running cues") == "no a:5:done,b:6:skipped"
   run_to(edit shoot, 100)
   expect status(edit shoot, "iris.position") == "300"
 }
 
 test "an eased pull can be cued, stop halts it at once, and the next pull is even" {
-  var shoot = marked_shoot()
+  var shoot = Shoot(preset_rig())
   tell(edit shoot, ["cue rack 1000 pull cup 2000 ease", "action"])
   run_to(edit shoot, 1500)
   expect status(edit shoot, "focus.position") == "4125"
@@ -440,7 +428,7 @@ test "an eased pull can be cued, stop halts it at once, and the next pull is eve
 }
 
 test "an eased move and an eased pull between marks can be cued" {
-  var shoot = marked_shoot()
+  var shoot = Shoot(preset_rig())
   tell(edit shoot, [
     "cue rack 0 pull cup door 2000 ease",
     "cue push 704 move zoom 1000 601 ease",
@@ -452,8 +440,7 @@ test "an eased move and an eased pull between marks can be cued" {
 
 // Plays README.md's scene, and returns what the camera sees in each millisecond of its take.
 fn readme_take(beforehand: [Str]) -> List<Text> {
-  var rig = calibrated_rig()
-  set_marks(edit rig, [("cup", 1500), ("door", 3000), ("gate", 4500)])
+  var rig = marked_rig()
   tell(edit rig, beforehand)
   pass(edit rig, 700)
   var shoot = Shoot(rig), seen = List<Text>()
@@ -474,7 +461,7 @@ fn readme_take(beforehand: [Str]) -> List<Text> {
     seen.push(ask(edit shoot, "moments").words().list()[2..10].join(" "))
   }
 
-  expect report(edit shoot, "cues").count(":done") == 9
+  expect fields(edit shoot, "cues", "cues").count(":done") == 9
   seen
 }
 

@@ -1,7 +1,5 @@
-import ./helpers { ask, calibrated_rig, field, pass, status, tell }
+import ./helpers { ask, calibrated_rig, field, fields, pass, status, tell }
 import ./rig { Rig }
-
-fn moments(edit rig: Rig) -> Text { field(ask(edit rig, "moments"), "moments") }
 
 test "the actor is sharp from the near limit to the far one, and an empty stage is never soft" {
   var rig = Rig()
@@ -19,9 +17,10 @@ test "a soft moment between two replies is reported, until the next take" {
   pass(edit rig, 500)
   tell(edit rig, ["mount"])
   expect status(edit rig, "soft soft_moments soft_ms") == "no 1 149"
-  expect moments(edit rig) == "2026-2174"
+  expect fields(edit rig, "moments", "moments") == "2026-2174"
   tell(edit rig, ["take"])
-  expect status(edit rig, "soft_moments soft_ms") == "0 0" and moments(edit rig) == "none"
+  expect status(edit rig, "soft_moments soft_ms") == "0 0"
+    and fields(edit rig, "moments", "moments") == "none"
 }
 
 test "a long take lists its latest moments, and counts them all" {
@@ -75,5 +74,5 @@ test "one reply at the end reports what a reply each millisecond would have" (ch
   lasts = soft_times.filter(time => not soft_times.has(time + 1))
   listed = List.filled_by(firsts.size, i => "{firsts[i]}-{lasts[i]}").last_items(40).join(",")
   expect status(edit rig, "soft_moments soft_ms") == "{firsts.size} {soft_times.size}"
-  expect moments(edit rig) == if firsts.is_empty() { "none" } else { listed }
+  expect fields(edit rig, "moments", "moments") == if firsts.is_empty() { "none" } else { listed }
 }
