@@ -1,91 +1,5 @@
-import ./helpers { ask, calibrated_rig, field, outcome, pass, preset_rig, status, tell }
-import ./lens { Lens }
-import ./optics { Distance }
-import ./ramp { Curve }
+import ./helpers { ask, calibrated_rig, field, pass, preset_rig, status, tell }
 import ./rig { Rig }
-
-type Few = Int where 0 <= it <= 3
-type Short = Int where 0 <= it <= 200
-
-type Order =
-  | mount(travel: Short, slack: Short)
-  | calibrate(Ring)
-  | move(Ring, position: Short, time: Short, Curve)
-  | mark(Few, Distance?)
-  | pull(Few)
-  | pull_between(Few, Distance, time: Short, Curve)
-  | follow(delay: Short)
-  | actor(Distance, time: Short?)
-  | cross(Distance, time: Short)
-  | clear
-  | stop
-
-fn Order.line(self) -> Text {
-  match self {
-    :mount(travel, slack) => "mount travel={travel} slack={slack}"
-    :calibrate(ring) => "calibrate {ring.name}"
-    :move(ring, position, time, curve) => "move {ring.name} {position} {time} {word(curve)}"
-    :mark(name, distance) => "mark m{name} {optional(distance)}"
-    :pull(name) => "pull m{name}"
-    :pull_between(name, distance, time, curve) => "pull m{name} {distance} {time} {word(curve)}"
-    :follow(delay) => "follow {delay}"
-    :actor(distance, time) => "actor {distance} {optional(time)}"
-    :cross(distance, time) => "cross {distance} {time}"
-    :clear => "cross none"
-    :stop => "stop"
-  }
-}
-
-fn word(curve: Curve) -> Str {
-  if curve is :eased { "ease" } else { "" }
-}
-
-fn optional(value: Int?) -> Text { value.map(n => "{n}") else "" }
-
-test "in any session, a refusal changes nothing and a calibrated motor never stalls" (
-  orders: List<(Order, Short)>,
-) {
-  var rig = calibrated_rig("travel=150 slack=25", wait: 100)
-  for (order, pause) in orders {
-    before = copy rig
-    if outcome(edit rig, order.line()) != "ok" { expect rig == before }
-
-    ordered = copy rig
-    pass(edit rig, pause)
-    for ring in Ring.all {
-      if ordered.motor(ring).reckoning() is none { continue }
-      expect rig.motor(ring).gear.stalls == ordered.motor(ring).gear.stalls
-    }
-  }
-}
-
-test "whatever a session has set going, no ring turns after stop" (orders: List<(Order, Few)>) {
-  var rig = calibrated_rig("travel=150 slack=25", wait: 100)
-  for (order, pause) in orders {
-    _ = outcome(edit rig, order.line())
-    pass(edit rig, pause)
-  }
-
-  gears = Ring.all.map(ring => rig.motor(ring).gear)
-  tell(edit rig, ["stop", "actor 600", "actor 900 200"])
-  for _ in 0..200 {
-    rig.tick()
-    expect Ring.all.map(ring => rig.motor(ring).gear) == gears
-  }
-}
-
-// The lens's curves use floats, so their range is checked at run time and not proved.
-test "any lens that can be mounted has a setting all along its travel" (lens: Lens, steps: Short) {
-  if not lens.is_possible() { return }
-  low = lens.setting(0, 0, 0)
-  high = lens.setting(lens.travel, lens.travel, lens.travel)
-  expect (low.focus, low.focal_length, low.aperture)
-    == (lens.close_focus, lens.shortest, lens.widest)
-  expect (high.focus, high.focal_length, high.aperture) == (1_000_000, lens.longest, lens.narrowest)
-
-  position = lens.travel * steps / 200
-  expect low.focus <= lens.setting(position, position, position).focus
-}
 
 // A server with no socket, whose controllers are known by number.
 type Link { shoot: Shoot = Shoot(preset_rig()), history: Senders<Int> = Senders() }
@@ -98,6 +12,8 @@ fn Link.deliver(edit self, datagram: [u8], sender: Int = 0) -> Text? {
 fn Link.send(edit self, line: Str, sender: Int = 0) -> Text {
   @deliver(line, sender) else panic("it's a command")
 }
+
+type Few = Int where 0 <= it <= 3
 
 test "any datagram gets one line or nothing" (start: Few, rest: List<u8>) {
   var link = Link { shoot: Shoot(Rig()) }

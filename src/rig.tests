@@ -1,272 +1,56 @@
-import ./helpers {
-  ask, calibrated_rig, field, fields, marked_rig, outcome, pass, preset_rig, set_marks, status,
-  tell,
-}
+// What the tests of the rig's parts share. Each rule's own tests are in rig/.
+import ./helpers { calibrated_rig, marked_rig, outcome, pass, preset_rig, status, tell }
+import ./ramp { Curve }
 
-test "each motor is calibrated by itself, and it takes time" {
-  var rig = Rig()
-  tell(edit rig, ["calibrate iris"])
-  pass(edit rig, 100)
-  expect status(edit rig, "focus.state iris.state") == "uncalibrated calibrating"
-  pass(edit rig, 2000)
-  expect status(edit rig, "focus.state iris.state") == "uncalibrated ready"
-  expect status(edit rig, "iris.travel iris.slack iris.position iris.stalls") == "6000 40 0 2"
-}
-
-// The ring is on its way down, on its way up, and being put back.
-test "a calibration that's ordered again before it ends still puts the ring back" {
-  var rig = Rig()
-  tell(edit rig, ["calibrate focus"])
-  pass(edit rig, each(200, 500, 1000))
-  tell(edit rig, ["calibrate"])
-  pass(edit rig, 2000)
-  expect status(edit rig, "focus.state focus.position") == "ready 3000"
-}
-
-type Pause = Int where 0 <= it <= 50
-
-test "however often and whenever a ring is calibrated, it ends up where it was" (
-  ring: Ring,
-  position: Small,
-  slack: Small,
-  pauses: List<Pause>,
-) {
-  var rig = calibrated_rig("travel=200 slack={slack}", wait: 130)
-  tell(edit rig, ["move {ring.name} {position}"])
-  pass(edit rig, 40)
-  for pause in pauses {
-    tell(edit rig, ["calibrate"])
-    pass(edit rig, pause)
-  }
-
-  pass(edit rig, 130)
-  expect status(edit rig, "{ring.name}.state {ring.name}.position") == "ready {position}"
-}
-
-test "changing the lens cancels every calibration, finished or not" {
-  var rig = calibrated_rig()
-  tell(edit rig, ["calibrate zoom", each("mount", "mount focal=35 travel=900")])
-  pass(edit rig, 3000)
-  expect status(edit rig, "focus.state iris.state zoom.state")
-    == "uncalibrated uncalibrated uncalibrated"
-}
-
-test "a new lens has its own optics and gears" {
-  var rig = calibrated_rig()
-  tell(edit rig, ["mount focal=24-70 aperture=1.4-16 close=300 travel=900 slack=7", "calibrate"])
-  pass(edit rig, 2000)
-  expect status(edit rig, "focal aperture focus focus.travel focus.slack") == "24 1.4 685 900 7"
-}
-
-test "a lens that's refused leaves the old one calibrated" {
-  var rig = calibrated_rig()
-  before = copy rig
-  setting = each(
-    "focal=70-24",
-    "aperture=22-2",
-    "aperture=2.85",
-    "aperture=0.95-16",
-    "close=100",
-    "close=1000000",
-    "travel=0",
-    "slack=-1",
-    "slack",
-    "weight=2",
-    "travel=99999999999999999999",
-  )
-  expect outcome(edit rig, "mount {setting}") == "bad_lens"
-  expect rig == before
-}
-
-test "a motor won't move before it's calibrated, while it is, or after a lens change" {
-  var rig = Rig()
-  expect outcome(edit rig, "move focus 100") == "uncalibrated"
-  tell(edit rig, ["calibrate"])
-  pass(edit rig, 100)
-  expect outcome(edit rig, "move focus 100") == "uncalibrated"
-  pass(edit rig, 2000)
-  tell(edit rig, ["move focus 100", "mount"])
-  expect outcome(edit rig, "move focus 100") == "uncalibrated"
-}
-
-test "a motor goes right up to each stop, and no farther" {
-  var rig = calibrated_rig()
-  ring = each("focus", "iris", "zoom")
-  expect outcome(edit rig, "move {ring} {each(-1, 6001, 1 << 62)}") == "past_stop"
-  for stop in ["6000", "0"] {
-    tell(edit rig, ["move {ring} {stop}"])
-    pass(edit rig, 700)
-    expect status(edit rig, "{ring}.position {ring}.stalls {ring}.state") == "{stop} 2 ready"
-  }
-}
-
-test "a move needs a motor, a whole position and a time of up to a day" {
-  var rig = calibrated_rig()
-  expect outcome(edit rig, "move shutter 100") == "bad_motor"
-  expect outcome(edit rig, "move focus {each("1.5", "far", "99999999999999999999")}")
-    == "bad_position"
-  expect outcome(edit rig, "move focus 100 {each("-1", "86400001")}") == "bad_time"
-  expect fields(edit rig, "move focus 100 86400000", "eta") == "86400000"
-}
-
-test "closing the iris deepens the focus, and zooming in makes it shallower" {
-  var rig = calibrated_rig()
-  tell(edit rig, ["move iris 6000"])
-  pass(edit rig, 700)
-  expect status(edit rig, "focal aperture near far") == "50 22.0 921 1503"
-  tell(edit rig, ["move zoom 6000"])
-  pass(edit rig, 700)
-  expect status(edit rig, "focal aperture near far") == "100 22.0 1081 1211"
-}
-
-test "a move that the motor couldn't finish in time is refused" {
-  var rig = calibrated_rig()
-  expect outcome(edit rig, "move focus 4000 103") == "too_fast"
-  tell(edit rig, ["move focus 4000 104"])
-  pass(edit rig, 104)
-  expect status(edit rig, "focus.position focus.state") == "4000 ready"
-}
-
-test "stop halts a move, and abandons a calibration" {
-  var rig = calibrated_rig()
-  tell(edit rig, ["move focus 4000 1000", "calibrate zoom"])
-  pass(edit rig, 500)
-  tell(edit rig, ["stop"])
-  pass(edit rig, 2000)
-  expect status(edit rig, "focus.position focus.state zoom.state") == "3500 ready uncalibrated"
-}
-
-test "a mark takes its distance from the tape or the barrel, and corrects the estimate" {
-  var rig = calibrated_rig()
-  expect status(edit rig, "focus estimate") == "1142 1000"
-  tell(edit rig, ["mark door 1150"])
-  expect status(edit rig, "focus estimate") == "1142 1150"
-  set_marks(edit rig, [("hills", 6000), ("cup", 1500)])
-  expect fields(edit rig, "marks", "marks") == "cup:1500:711,door:3000:1150,hills:6000:inf"
-  tell(edit rig, ["unmark door"])
-  expect fields(edit rig, "marks", "marks") == "cup:1500:711,hills:6000:inf"
-  expect outcome(edit rig, "unmark door") == "no_such_mark"
-}
-
-test "a mark needs a calibrated motor that's still, a name and a possible distance" {
-  var rig = calibrated_rig()
-  expect outcome(edit rig, "mark {each("inf", "2m", "a,b", "thirteenchars")}") == "bad_name"
-  expect outcome(edit rig, "mark a 0") == "bad_distance"
-  expect outcome(edit rig, "mark a 499") == "too_close"
-  tell(edit rig, ["move focus 0"])
-  expect outcome(edit rig, "mark a") == "moving"
-  tell(edit rig, ["calibrate"])
-  expect outcome(edit rig, "mark a") == "uncalibrated"
-}
-
-test "marks outlast a calibration, but not a lens change" {
-  var rig = calibrated_rig()
-  tell(edit rig, ["mark a", "calibrate"])
-  pass(edit rig, 2000)
-  expect fields(edit rig, "marks", "marks") == "a:3000:1142"
-  tell(edit rig, ["mount"])
-  expect fields(edit rig, "marks", "marks") == "none"
-}
-
-test "a mark lands on the same lens position from either direction" {
-  var rig = marked_rig()
-  tell(edit rig, ["pull {each("cup", "gate", "inf", "500", "1143", "1141")}"])
-  pass(edit rig, 700)
-  tell(edit rig, [each("pull door", "pull door 1000", "pull 1142 1000")])
-  pass(edit rig, 1000)
-  expect status(edit rig, "focus.position focus focus.stalls") == "3000 1142 2"
-}
-
-test "a pull between marks hurries to the first, and takes the set time to the second" {
-  var rig = marked_rig()
-  expect fields(edit rig, "pull cup gate 2000", "eta") == "2304"
-  pass(edit rig, 304)
-  expect status(edit rig, "focus.position eta") == "1500 2000"
-  pass(edit rig, 1000)
-  expect status(edit rig, "focus.position eta") == "3000 1000"
-  pass(edit rig, 999)
-  expect status(edit rig, "focus.position focus.state") == "4498 moving"
-  pass(edit rig, 1)
-  expect status(edit rig, "focus.position focus.state eta") == "4500 ready 0"
-}
-
-test "focus is still moving between the two legs of a pull" {
-  var rig = marked_rig()
-  (pull, first_leg) = each(("pull cup gate 2000", 304), ("pull gate cup 2000", 0))
-  tell(edit rig, [pull])
-  pass(edit rig, first_leg)
-  expect status(edit rig, "focus.state eta") == "moving 2000"
-  expect outcome(edit rig, "mark here") == "moving"
-}
-
+type Few = Int where 0 <= it <= 3
 type Small = Int where 0 <= it <= 200
 
-// Returns a rig with the marks `from` and `to`, whose focus is partway through a move to `start`.
-fn rehearsed_rig(slack: Small, from: Small, to: Small, start: Small) -> Rig {
-  var rig = Rig()
-  tell(edit rig, ["mount travel=200 slack={slack}", "calibrate focus"])
-  pass(edit rig, 130)
-  set_marks(edit rig, [("from", from), ("to", to)])
-  tell(edit rig, ["move focus {start}"])
-  pass(edit rig, 10)
-  rig
-}
+// One command of a drawn session.
+type Order =
+  | mount(travel: Small, slack: Small)
+  | calibrate(Ring)
+  | move(Ring, position: Small, time: Small, Curve)
+  | mark(Few, Distance?)
+  | pull(Few)
+  | pull_between(Few, Distance, time: Small, Curve)
+  | follow(delay: Small)
+  | actor(Distance, time: Small?)
+  | cross(Distance, time: Small)
+  | clear
+  | stop
 
-test "any pull that the motor can make is at FROM with its set time left, and then at TO" (
-  slack: Small,
-  from: Small,
-  to: Small,
-  start: Small,
-  time: Small,
-  is_eased: Bool,
-) {
-  var rig = rehearsed_rig(slack, from, to, start)
-  reply = ask(edit rig, "pull from to {time} {if is_eased { "ease" } else { "" }}")
-  way = (to - from).abs()
-  if (from != to and 10 * time < way + slack) or (is_eased and 10 * time < 2 * way) {
-    expect reply.starts_with("error too_fast ")
-    return
+fn Order.line(self) -> Text {
+  match self {
+    :mount(travel, slack) => "mount travel={travel} slack={slack}"
+    :calibrate(ring) => "calibrate {ring.name}"
+    :move(ring, position, time, curve) => "move {ring.name} {position} {time} {word(curve)}"
+    :mark(name, distance) => "mark m{name} {optional(distance)}"
+    :pull(name) => "pull m{name}"
+    :pull_between(name, distance, time, curve) => "pull m{name} {distance} {time} {word(curve)}"
+    :follow(delay) => "follow {delay}"
+    :actor(distance, time) => "actor {distance} {optional(time)}"
+    :cross(distance, time) => "cross {distance} {time}"
+    :clear => "cross none"
+    :stop => "stop"
   }
+}
 
-  eta = field(reply, "eta").to_int() else panic("it's a number")
-  expect time <= eta <= time + 40
-  pass(edit rig, eta - time)
-  expect status(edit rig, "focus.position eta") == "{from} {time}"
-  for _ in 0..time {
-    expect (rig.motor(:focus).gear.position == to) == (from == to) and rig.is_moving(:focus)
-    before = rig.motor(:focus).gear.position
-    rig.tick()
-    expect min(before, to) <= rig.motor(:focus).gear.position <= max(before, to)
+fn word(curve: Curve) -> Str {
+  if curve is :eased { "ease" } else { "" }
+}
+
+fn optional(value: Int?) -> Text { value.map(n => "{n}") else "" }
+
+// Its lens is small enough for a session's orders to reach both stops.
+fn session_rig() -> Rig { calibrated_rig("travel=150 slack=25", wait: 100) }
+
+test "in any session, a refusal changes nothing" (orders: List<(Order, Small)>) {
+  var rig = session_rig()
+  for (order, pause) in orders {
+    before = copy rig
+    if outcome(edit rig, order.line()) != "ok" { expect rig == before }
+    pass(edit rig, pause)
   }
-
-  expect status(edit rig, "focus.position focus.state eta") == "{to} ready 0"
-}
-
-test "a pull that's refused leaves the one under way alone" {
-  var rig = marked_rig()
-  tell(edit rig, ["pull cup gate 2000"])
-  before = copy rig
-  expect outcome(edit rig, "pull cup gate 303") == "too_fast"
-  expect outcome(edit rig, "pull door 0") == "too_fast"
-  expect outcome(edit rig, "pull cup window 1000") == "no_such_mark"
-  expect outcome(edit rig, "pull 499") == "too_close"
-  expect outcome(edit rig, "pull cup gate") == "bad_time"
-  expect rig == before
-}
-
-test "a new order for focus cancels a pull that hasn't started, but one for the iris doesn't" {
-  var rig = marked_rig()
-  (order, position) = each(
-    ("stop", "4500"),
-    ("pull door", "3000"),
-    ("calibrate focus", "4500"),
-    ("mount", "3000"),
-    ("move iris 100", "6000"),
-    ("calibrate iris", "6000"),
-  )
-  tell(edit rig, ["pull cup inf 1000", order])
-  pass(edit rig, 3000)
-  expect status(edit rig, "focus.position") == position
 }
 
 // Returns a rig that's following an actor at 3 m, with a delay of 500 ms, as a take begins.
@@ -802,26 +586,6 @@ test "whoever crosses just after cross none is new, and an emptied stage has nob
   expect status(edit rig, "subject focus.position") == "800 1970"
 }
 
-test "stop halts all three motors at once, and they stay there" {
-  var rig = preset_rig()
-  tell(edit rig, ["move iris 3000 1000", "move zoom 3000 1000", "pull cup 1000"])
-  pass(edit rig, 500)
-  tell(edit rig, ["stop"])
-  pass(edit rig, each(0, 2000))
-  expect status(edit rig, "focus.state iris.state zoom.state") == "ready ready ready"
-  expect status(edit rig, "focus.position iris.position zoom.position") == "3000 1500 1500"
-}
-
-test "a timed move takes its time on the iris and the zoom" {
-  var rig = preset_rig()
-  tell(edit rig, ["move iris 3000 1000", "move zoom 3000 1000"])
-  fields = "iris.state iris.position zoom.state zoom.position"
-  pass(edit rig, 999)
-  expect status(edit rig, fields) == "moving 2997 moving 2997"
-  pass(edit rig, 1)
-  expect status(edit rig, fields) == "ready 3000 ready 3000"
-}
-
 test "each passer-by restarts the wait for an actor who's standing and hasn't been picked up" {
   var rig = preset_rig()
   tell(edit rig, ["follow 500", "actor {each(1500, 5000)}"])
@@ -867,161 +631,6 @@ test "with too few marks, follow turns focus off a sharp actor, and a mark there
   expect status(edit marked, "focus soft") == "1142 no"
 }
 
-test "with a lot of slack, a pull waits for it and then hurries back to its schedule" {
-  var rig = calibrated_rig("slack=1000", wait: 3000)
-  tell(edit rig, ["move focus 4000 1000"])
-  pass(edit rig, 100)
-  expect status(edit rig, "focus.position") == "3000"
-  pass(edit rig, 12)
-  expect status(edit rig, "focus.position") == "3112"
-}
-
-// Expects the focus ring at each position, when that many milliseconds have passed from now.
-fn expect_path(edit rig: Rig, path: [(Int, Int)]) {
-  start = rig.time
-  for (ms, position) in path {
-    pass(edit rig, start + ms - rig.time)
-    expect status(edit rig, "focus.position") == "{position}"
-  }
-}
-
-test "an eased pull gathers speed for half of its time, and then loses it" {
-  var rig = preset_rig()
-  expect fields(edit rig, "pull {each("cup", "711")} 2000 ease", "eta") == "2000"
-  expect_path(edit rig, [
-    (10, 4500),
-    (200, 4440),
-    (500, 4125),
-    (1000, 3000),
-    (1500, 1875),
-    (1999, 1501),
-    (2000, 1500),
-  ])
-}
-
-test "a pull between marks hurries to the first as ever, and only its timed part is eased" {
-  var rig = preset_rig()
-  expect fields(edit rig, "pull cup door 2000 ease", "eta") == "2304"
-  expect_path(edit rig, [
-    (100, 3540),
-    (304, 1500),
-    (804, 1875),
-    (1304, 3000),
-    (1804, 4125),
-    (2304, 4500),
-  ])
-}
-
-test "one ring can be eased while another is even, over an odd time" {
-  var rig = preset_rig()
-  tell(edit rig, ["move zoom 1000 601 ease", "move iris 1000 601"])
-  for (wait, positions) in [(100, "55 166"), (200, "498 499"), (1, "501 500"), (300, "1000 1000")] {
-    pass(edit rig, wait)
-    expect status(edit rig, "zoom.position iris.position") == positions
-  }
-}
-
-test "an eased pull that replaces another starts its curve afresh" {
-  var rig = preset_rig()
-  tell(edit rig, ["pull cup 2000 ease"])
-  pass(edit rig, 1000)
-  tell(edit rig, ["pull door 1000 ease"])
-  expect_path(edit rig, [(100, 3030), (500, 3750), (1000, 4500)])
-}
-
-test "a mark may be called ease" {
-  var rig = preset_rig()
-  tell(edit rig, ["unmark door", "mark ease", "pull cup ease 1000"])
-  expect_path(edit rig, [(554, 2250), (1304, 4500)])
-  tell(edit rig, ["pull ease cup 2000 ease"])
-  expect_path(edit rig, [(500, 4125), (2000, 1500)])
-  tell(edit rig, ["pull ease 1000"])
-  expect_path(edit rig, [(250, 2250), (1000, 4500)])
-  expect fields(edit rig, "pull ease", "eta") == "0"
-}
-
-test "an order that interrupts an eased pull isn't eased" {
-  var eased = preset_rig(), even = preset_rig()
-  pull = each("pull cup 2000", "pull door cup 2000")
-  tell(edit eased, ["actor 900", "{pull} ease"])
-  tell(edit even, ["actor 900", pull])
-  pass(edit eased, 1000)
-  pass(edit even, 1000)
-  order = each("pull cup", "pull door 500", "pull cup door 400", "follow 0", "calibrate", "stop")
-  tell(edit eased, [order])
-  tell(edit even, [order])
-  for _ in 0..1300 {
-    eased.tick()
-    even.tick()
-    expect eased.motor(:focus) == even.motor(:focus)
-  }
-}
-
-// What a rig with its focus on `door`, 3,000 steps from `cup`, says to a line.
-fn preset_outcome(line: Str) -> Text {
-  var rig = preset_rig()
-  outcome(edit rig, line)
-}
-
-test preset_outcome {
-  "pull cup ease"                => "bad_time"
-  "pull cup door ease"           => "bad_time"
-  "move iris 100 ease"           => "bad_time"
-  "pull cup 2000 smooth"         => "bad_time"
-  "cue a 0 pull cup ease"        => "bad_time"
-  "pull cup 1.5 ease"            => "bad_time"
-  "pull cup 86400001 ease"       => "bad_time"
-  "pull cup 86400000 ease"       => "ok"
-  "pull cup door 2000 smooth"    => "bad_command"
-  "pull cup door 2000 ease ease" => "bad_command"
-  "move iris 100 500 smooth"     => "bad_command"
-  "actor 1000 500 ease"          => "bad_command"
-  "cross 1000 500 ease"          => "bad_command"
-  "follow 500 ease"              => "bad_command"
-  "pull nowhere 2000 ease"       => "no_such_mark"
-  "move iris 6001 5000 ease"     => "past_stop"
-  "pull cup 599 ease"            => "too_fast"
-  "pull cup 600 ease"            => "ok"
-  "pull cup door 599 ease"       => "too_fast"
-  "pull cup door 600 ease"       => "ok"
-  "move iris 10 4 ease"          => "too_fast"
-  "move iris 10 5 ease"          => "ok"
-  "pull door 0 ease"             => "ok"
-}
-
-test "stop leaves a motor calibrated if it's only putting its ring back" {
-  var rig = preset_rig()
-  tell(edit rig, ["calibrate focus"])
-  pass(edit rig, 1100)
-  expect status(edit rig, "focus.state focus.position") == "moving 5630"
-  tell(edit rig, ["stop"])
-  pass(edit rig, 900)
-  expect status(edit rig, "focus.state focus.position") == "ready 5630"
-  tell(edit rig, ["pull door"])
-  pass(edit rig, 200)
-  expect status(edit rig, "focus.position focus.stalls") == "4500 4"
-}
-
-test "a pull to where focus is already still takes its time" {
-  var rig = preset_rig()
-  tell(edit rig, ["pull door 1000 ease"])
-  expect status(edit rig, "eta focus.state") == "1000 moving"
-  pass(edit rig, 999)
-  expect status(edit rig, "focus.position") == "4500"
-  expect outcome(edit rig, "mark here") == "moving"
-  pass(edit rig, 1)
-  expect status(edit rig, "eta focus.state") == "0 ready"
-  tell(edit rig, ["mark here"])
-}
-
-test "a prime's zoom ring turns, but does nothing" {
-  var rig = preset_rig()
-  expect status(edit rig, "focal near far") == "100 2429 2486"
-  tell(edit rig, ["move zoom 6000"])
-  pass(edit rig, 700)
-  expect status(edit rig, "zoom.position focal near far") == "6000 100 2429 2486"
-}
-
 // Returns the preset rig a second after it began to follow an actor at 2,450 mm.
 fn following_at_door() -> Rig {
   var rig = preset_rig()
@@ -1062,18 +671,4 @@ test "someone who crosses for no time is gone before the follower's next reading
   pass(edit rig, 1)
   expect status(edit rig, "range subject") == "2450 2450"
   tell(edit rig, ["cross 850 10"])
-}
-
-test "changing the lens leaves the people and the soft moments to carry on" {
-  var rig = preset_rig()
-  tell(edit rig, ["actor 4000", "actor 2000 1000", "cross 800 600"])
-  pass(edit rig, 500)
-  tell(edit rig, ["mount"])
-  expect status(edit rig, "actor range focus.state") == "3000 800 uncalibrated"
-  pass(edit rig, 100)
-  expect status(edit rig, "range") == "800"
-  pass(edit rig, 1)
-  expect status(edit rig, "range") == "2798"
-  pass(edit rig, 399)
-  expect status(edit rig, "actor soft_moments soft_ms") == "2000 1 1000"
 }
