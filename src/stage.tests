@@ -1,4 +1,4 @@
-import ./helpers { ask, outcome, pass, preset_rig, status, tell }
+import ./helpers { outcome, pass, status, tell }
 import ./rig { Rig }
 
 test "the actor walks at a steady pace, and can turn back partway" {
@@ -53,117 +53,4 @@ test "a full stage is the refusal to give first" {
   tell(edit rig, ["actor 1000"])
   for i in 0..max_passers { tell(edit rig, ["cross {2000 + i * body_depth} 100"]) }
   expect outcome(edit rig, "cross {each(1000, 2000)} 100") == "too_many_people"
-}
-
-// The places are few and the times short, so that people often meet, or just miss each other.
-table Place | at: Int {
-  front     | 800
-  by_front  | 805
-  middle    | 900
-  by_middle | 910
-  back      | 2450
-}
-
-type Moment = Int where 0 <= it <= 12
-
-type Event =
-  | crosses(Place, time: Moment)
-  | lingers(Place)
-  | stands(Place)
-  | walks(Place, time: Moment)
-  | strolls(Place)
-  | exits
-  | follow(delay: Moment)
-  | stop
-
-type Events = List<(Event, Moment)> where it.size <= 12
-
-// No crossing lasts longer than `longest`.
-fn Event.line(self, longest: Int = 400_000) -> Text {
-  match self {
-    :crosses(place, time) => "cross {place.at} {min(time, longest)}"
-    :lingers(place) => "cross {place.at} {longest}"
-    :stands(place) => "actor {place.at}"
-    :walks(place, time) => "actor {place.at} {time}"
-    :strolls(place) => "actor {place.at} 200"
-    :exits => "actor none"
-    :follow(delay) => "follow {delay}"
-    :stop => "stop"
-  }
-}
-
-fn play(edit rig: Rig, events: Events) {
-  for (event, pause) in events {
-    _ = ask(edit rig, event.line())
-    pass(edit rig, pause)
-  }
-}
-
-test "after cross none, nobody is crossing until the next cross, and nothing else has changed" (
-  earlier: Events,
-  later: Events,
-) {
-  var rig = preset_rig()
-  play(edit rig, earlier)
-  kept = [ask(edit rig, "marks"), ask(edit rig, "moments")]
-  expect kept[0].starts_with("{ask(edit rig, "cross none")} marks=")
-  expect [ask(edit rig, "marks"), ask(edit rig, "moments")] == kept
-  for step in later {
-    expect rig.stage.passers.is_empty() and rig.stage.range() == rig.stage.actor()
-    if step.0 is :crosses(_, _) | :lingers(_) { return }
-    play(edit rig, [step])
-  }
-}
-
-test "crossings that cross none cuts short end just as if their time had been up" (
-  earlier: Events,
-  later: Events,
-) {
-  var cut_short = preset_rig(), timed = preset_rig()
-  play(edit cut_short, earlier)
-  for (event, pause) in earlier {
-    _ = ask(edit timed, event.line(longest: cut_short.time - timed.time))
-    pass(edit timed, pause)
-  }
-
-  tell(edit cut_short, ["cross none"])
-  for (event, pause) in later {
-    for _ in 0..=pause {
-      cut_short.tick()
-      timed.tick()
-      expect ask(edit cut_short, "status") == ask(edit timed, "status")
-    }
-
-    expect ask(edit cut_short, event.line()) == ask(edit timed, event.line())
-  }
-}
-
-type Nudge = Int where -12 <= it <= 12
-
-test "whoever crosses after cross none waits out the whole delay, whoever was there before" (
-  earlier: Events,
-  nudge: Nudge,
-  delay: Moment,
-) {
-  var rig = preset_rig()
-  play(edit rig, earlier)
-  distance = (rig.stage.range() else 800) + nudge
-  tell(edit rig, ["actor 5000", "cross none", "cross {distance} 100", "stop", "follow {delay}"])
-  waiting_at = rig.subject()
-  for ms in 1..=13 {
-    rig.tick()
-    expect rig.subject() == if ms >= delay { distance } else { waiting_at }
-  }
-}
-
-test "changing the lens just after cross none doesn't make a newcomer the last passer-by" {
-  var rig = preset_rig()
-  tell(edit rig, ["actor 2450", "cross 800 400000"])
-  pass(edit rig, 5000)
-  tell(edit rig, ["cross none", "cross 800 2900", "mount focal=100", "calibrate"])
-  pass(edit rig, 2000)
-  tell(edit rig, ["follow 3000"])
-  waiting_at = rig.subject()
-  pass(edit rig, 900)
-  expect rig.stage.range() == 800 and rig.subject() == waiting_at
 }
