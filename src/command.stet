@@ -8,20 +8,21 @@ import ./scale { Target }
 
 const max_name_size = 12
 
+// A question changes nothing, so it does no harm if it's repeated or comes late. Each is asked by
+// its name alone.
+pub type Question = status | marks | moments | cues
+
 pub type Command =
-  | status
+  | ask(Question)
   | mount(Lens)
   | calibrate(List<Ring>)
   | stop
   | mark(name: Text, Distance?)
   | unmark(name: Text)
-  | marks
-  | moments
   | play(Playable)
   | cue(name: Text, at: Millis, Playable)
   | uncue(name: Text)
   | uncue_all
-  | cues
   | action
   | cut
 
@@ -31,17 +32,21 @@ pub fn Command.takes_over(self, ring: Ring) -> Bool {
     :mount(_) | :stop => true
     :calibrate(rings) => rings.has(ring)
     :play(playable) => playable.ring() == ring
-    :status | :mark(_, _) | :unmark(_) | :marks | :moments => false
-    :cue(_, _, _) | :uncue(_) | :uncue_all | :cues | :action | :cut => false
+    :ask(_) | :mark(_, _) | :unmark(_) => false
+    :cue(_, _, _) | :uncue(_) | :uncue_all | :action | :cut => false
   }
 }
 
-// A question changes nothing, so it does no harm if it's repeated or comes late.
-pub fn is_question(words: [Str]) -> Bool { words is ["status" | "marks" | "moments" | "cues"] }
+// Returns none for any other command.
+pub fn parse_question(words: [Str]) -> Question? {
+  [word] = words else return none
+  Question.from_name(word)
+}
 
 pub fn parse(words: [Str]) -> Command fails Refusal {
+  if parse_question(words) is some(question) { return :ask(question) }
+
   match words {
-    ["status"] => :status
     ["mount", ..] => :mount(parse_lens(words[1..]) else fail :bad_lens)
     ["calibrate"] => :calibrate(copy Ring.all)
     ["calibrate", ring] => :calibrate([parse_ring(ring)])
@@ -49,12 +54,9 @@ pub fn parse(words: [Str]) -> Command fails Refusal {
     ["mark", name] => :mark(parse_name(name), none)
     ["mark", name, distance] => :mark(parse_name(name), parse_distance(distance))
     ["unmark", name] => :unmark(parse_name(name))
-    ["marks"] => :marks
-    ["moments"] => :moments
     ["cue", name, at, _, ..] => :cue(parse_name(name), parse_time(at), parse_cued(words[3..]))
     ["uncue", "*"] => :uncue_all
     ["uncue", name] => :uncue(parse_name(name))
-    ["cues"] => :cues
     ["action"] => :action
     ["cut"] => :cut
     else => :play(parse_playable(words))

@@ -59,7 +59,7 @@ pub fn answer<K: Key + Copy + Owned>(
   incoming = try read_request(datagram)
   number = incoming.number else return "{answer_command(edit shoot, incoming.words)}\n"
 
-  if command.is_question(incoming.words) {
+  if command.parse_question(incoming.words) is not none {
     senders.renew(sender, number, shoot.rig.time)
     return "{number} {answer_command(edit shoot, incoming.words)}\n"
   }
@@ -107,7 +107,7 @@ pub fn answer_command(edit shoot: Shoot, words: [Str]) -> Text {
 }
 
 fn run(edit shoot: Shoot, asked: command.Command) -> Text fails Refusal | CueRefusal {
-  claim if fails or asked is :status | :marks | :moments | :cues { identical(shoot, old shoot) }
+  claim if fails or asked is :ask(_) { identical(shoot, old shoot) }
   claim if asked is :stop {
     succeeds and every ring: Ring { shoot.rig.is_halted(ring) }
   }
@@ -118,11 +118,11 @@ fn run(edit shoot: Shoot, asked: command.Command) -> Text fails Refusal | CueRef
   }
 
   shoot.obey(asked)
-  match asked {
+  :ask(question) = asked else return reply.picture(shoot.rig)
+  match question {
     :status => reply.status(shoot.rig)
     :marks => reply.marks(shoot.rig)
     :moments => reply.moments(shoot.rig)
     :cues => reply.cues(shoot.rig, shoot.cue_list)
-    else => reply.picture(shoot.rig)
   }
 }

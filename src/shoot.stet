@@ -88,7 +88,7 @@ pub fn Shoot.obey(edit self, asked: Command) fails Refusal | CueRefusal {
   }
 
   match asked {
-    :status | :marks | :moments | :cues => {}
+    :ask(_) => {}
     :mount(lens) => @rig.mount(lens)
     :calibrate(rings) => for ring in rings { @rig.calibrate(ring) }
     :stop => @rig.stop()
