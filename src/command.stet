@@ -54,41 +54,71 @@ pub fn parse(words: [Str]) -> Command fails Refusal {
     ["mark", name] => :mark(parse_name(name), none)
     ["mark", name, distance] => :mark(parse_name(name), parse_distance(distance))
     ["unmark", name] => :unmark(parse_name(name))
-    ["cue", name, at, _, ..] => :cue(parse_name(name), parse_time(at), parse_cued(words[3..]))
+    ["cue", name, at, _, ..] =>
+      :cue(parse_name(name), parse_time(at), parse_playable(words[3..]) else fail :bad_cue)
     ["uncue", "*"] => :uncue_all
     ["uncue", name] => :uncue(parse_name(name))
     ["action"] => :action
     ["cut"] => :cut
-    else => :play(parse_playable(words))
+    else => :play(parse_playable(words) else fail :bad_command)
   }
 }
 
-fn parse_cued(words: [Str]) -> Playable fails Refusal {
-  if words is not ["move" | "pull" | "follow" | "actor" | "cross" | "take", ..] { fail :bad_cue }
-  parse_playable(words)
+// Returns none if the first word isn't one that can be cued.
+fn parse_playable(words: [Str]) -> Playable? fails Refusal {
+  match words {
+    ["move", ..] => parse_move(words[1..])
+    ["pull", ..] => parse_pull(words[1..])
+    ["follow", ..] => parse_follow(words[1..])
+    ["actor", ..] => parse_actor(words[1..])
+    ["cross", ..] => parse_cross(words[1..])
+    ["take", ..] => if words.size == 1 { :new_take } else { fail :bad_command }
+    else => none
+  }
 }
 
-fn parse_playable(words: [Str]) -> Playable fails Refusal {
-  match words {
-    ["move", ring, position] => :move(parse_ring(ring), parse_position(position), none)
-    ["move", ring, position, time] =>
+fn parse_move(operands: [Str]) -> Playable fails Refusal {
+  match operands {
+    [ring, position] => :move(parse_ring(ring), parse_position(position), none)
+    [ring, position, time] =>
       :move(parse_ring(ring), parse_position(position), parse_timing(time, :even))
-    ["move", ring, position, time, "ease"] =>
+    [ring, position, time, "ease"] =>
       :move(parse_ring(ring), parse_position(position), parse_timing(time, :eased))
-    ["pull", to] => :pull(parse_target(to), none)
-    ["pull", to, time] => :pull(parse_target(to), parse_timing(time, :even))
-    ["pull", to, time, "ease"] => :pull(parse_target(to), parse_timing(time, :eased))
-    ["pull", from, to, time] =>
+    else => fail :bad_command
+  }
+}
+
+fn parse_pull(operands: [Str]) -> Playable fails Refusal {
+  match operands {
+    [to] => :pull(parse_target(to), none)
+    [to, time] => :pull(parse_target(to), parse_timing(time, :even))
+    [to, time, "ease"] => :pull(parse_target(to), parse_timing(time, :eased))
+    [from, to, time] =>
       :pull_between(parse_target(from), parse_target(to), parse_timing(time, :even))
-    ["pull", from, to, time, "ease"] =>
+    [from, to, time, "ease"] =>
       :pull_between(parse_target(from), parse_target(to), parse_timing(time, :eased))
-    ["follow", delay] => :follow(parse_time(delay))
-    ["actor", "none"] => :place_actor(none)
-    ["actor", distance] => :place_actor(parse_distance(distance))
-    ["actor", distance, time] => :walk_actor(parse_distance(distance), parse_time(time))
-    ["cross", "none"] => :clear_passers
-    ["cross", distance, time] => :cross(parse_distance(distance), parse_time(time))
-    ["take"] => :new_take
+    else => fail :bad_command
+  }
+}
+
+fn parse_follow(operands: [Str]) -> Playable fails Refusal {
+  [delay] = operands else fail :bad_command
+  :follow(parse_time(delay))
+}
+
+fn parse_actor(operands: [Str]) -> Playable fails Refusal {
+  match operands {
+    ["none"] => :place_actor(none)
+    [distance] => :place_actor(parse_distance(distance))
+    [distance, time] => :walk_actor(parse_distance(distance), parse_time(time))
+    else => fail :bad_command
+  }
+}
+
+fn parse_cross(operands: [Str]) -> Playable fails Refusal {
+  match operands {
+    ["none"] => :clear_passers
+    [distance, time] => :cross(parse_distance(distance), parse_time(time))
     else => fail :bad_command
   }
 }
