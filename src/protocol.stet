@@ -38,8 +38,8 @@ pub fn answer<K: Key + Copy + Owned>(
     if not only_asks(asked.words) {
       senders.latest(sender) is some(now)
         and if not (old senders).has_heard(sender, n, old shoot.rig.time) {
-          now.number == n and now.request == asked.text() and now.time == shoot.rig.time
-        } else if n == now.number and asked.text() == now.request {
+          now.number == n and now.command == asked.text() and now.time == shoot.rig.time
+        } else if n == now.number and asked.text() == now.command {
           (old senders).latest(sender) is some(was)
             and now == Exchange { ..was, time: shoot.rig.time }
         } else {
@@ -64,15 +64,15 @@ pub fn answer<K: Key + Copy + Owned>(
     return "{number} {answer_command(edit shoot, incoming.words)}\n"
   }
 
-  request = incoming.text()
-  text = match senders.judge(sender, number, request, shoot.rig.time) {
+  wording = incoming.text()
+  text = match senders.judge(sender, number, wording, shoot.rig.time) {
     :stale => return "{number} {reply.error(:stale)}\n"
     :repeat(earlier) => earlier
     :fresh => answer_command(edit shoot, incoming.words)
   }
 
   // A repeat renews the memory too, since a sender whose replies are lost may go on trying.
-  senders.remember(sender, Exchange { number, request, reply: text, time: shoot.rig.time })
+  senders.remember(sender, Exchange { number, command: wording, reply: text, time: shoot.rig.time })
   "{number} {text}\n"
 }
 

@@ -1,4 +1,4 @@
-fn exchange(number: Int) -> Exchange { Exchange { number, request: "stop", reply: "ok", time: 0 } }
+fn exchange(number: Int) -> Exchange { Exchange { number, command: "stop", reply: "ok", time: 0 } }
 
 test "only a higher number is fresh, until ten seconds have passed" {
   var senders = Senders<Int>()
